@@ -1,0 +1,5 @@
+rows 2
+columns 1
+percents 1 0.01
+1 10
+1 1
