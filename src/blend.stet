@@ -1,0 +1,17 @@
+// Linear interpolation in whole numbers, so that rounding can't spoil a bound or an order.
+
+// A rain rate or a fade, in the units of its last decimal place.
+pub type Amount = Int where 0 <= it <= 1_000_000_000
+
+// How far a point is along the way from one neighbour to the next.
+pub data Fraction { part: u32, whole: u32 } where part <= whole, whole > 0
+
+// Rounds up, since a margin that's a little too large does no harm.
+pub fn blend(start: Amount, end: Amount, along: Fraction) -> Amount {
+  claim min(start, end) <= result <= max(start, end)
+  claim (result - 1) * along.whole
+    < start * (along.whole - along.part) + end * along.part
+    <= result * along.whole
+
+  start + ((end - start) * Int(along.part)).ceil_div(along.whole)
+}

@@ -1,0 +1,78 @@
+// Places on the Earth, and the cells of a grid that surround them.
+import ./blend { Fraction }
+import ./grid_file { Shape }
+
+// Angles are in millionths of a degree, which is about 11 cm.
+const degree = 1_000_000
+const half_turn = 180 * degree
+const full_turn = 360 * degree
+
+pub type Latitude = Int where -90 * degree <= it <= 90 * degree
+pub type Longitude = Int where -half_turn <= it < half_turn
+pub data Place { latitude: Latitude, longitude: Longitude }
+
+pub table BadPlace | message: LogLine {
+  latitude         | "the latitude must be a number of degrees from -90 to 90"
+  longitude        | "the longitude must be a number of degrees"
+}
+
+// North and east are positive. Longitudes wrap, so 190 is -170.
+pub fn Place.parse(latitude: Str, longitude: Str) -> Place {
+  north = latitude.to_float() else fail BadPlace.latitude
+  if north.abs() > 90.0 { fail BadPlace.latitude }
+  east = longitude.to_float() else fail BadPlace.longitude
+  Place { latitude: millionths(north), longitude: wrap(millionths(east.floor_mod(360.0))) }
+}
+
+fn millionths(degrees: F64) -> Int {
+  (degrees * F64(degree)).round().to_int() else panic("an angle is at most a full turn")
+}
+
+fn wrap(angle: Int) -> Longitude {
+  claim (result - angle) % full_turn == 0
+
+  (angle + half_turn).floor_mod(full_turn) - half_turn
+}
+
+pub fn Place.degrees_from_equator(self) -> F64 { F64(@latitude.abs()) / F64(degree) }
+
+// The rows and the columns on either side of a place, and where it lies between them.
+pub data Surroundings {
+  north_row: Size,
+  south_row: Size,
+  west_column: Size,
+  east_column: Size,
+  southward: Fraction,
+  eastward: Fraction,
+}
+
+pub fn surroundings(shape: Shape, place: Place) -> Surroundings {
+  // **True neighbours.** One step east of the last column is the first column.
+  claim result.west_column < shape.columns
+  claim result.east_column
+    == if result.west_column == shape.columns - 1 { 0 } else { result.west_column + 1 }
+  claim result.south_row == result.north_row + 1 and result.south_row < shape.rows
+
+  // Going that far from the north-west cell leads exactly to the place.
+  claim result.eastward.whole == full_turn and result.southward.whole == half_turn
+  claim result.west_column * full_turn + result.eastward.part
+    == (place.longitude + 180 * degree) * shape.columns
+  claim result.north_row * half_turn + result.southward.part
+    == (90 * degree - place.latitude) * (shape.rows - 1)
+
+  // On these scales, columns are a full turn apart, and rows are half a turn.
+  east = (place.longitude + half_turn) * shape.columns
+  south = (90 * degree - place.latitude) * (shape.rows - 1)
+  west_column = east / full_turn
+
+  // The south pole has no row below it, so it's at the far end of the last gap.
+  north_row = min(south / half_turn, shape.rows - 2)
+  Surroundings {
+    north_row,
+    south_row: north_row + 1,
+    west_column,
+    east_column: (west_column + 1) % shape.columns,
+    southward: Fraction { part: u32(south - north_row * half_turn), whole: half_turn },
+    eastward: Fraction { part: u32(east % full_turn), whole: full_turn },
+  }
+}
