@@ -15,3 +15,10 @@ pub fn blend(start: Amount, end: Amount, along: Fraction) -> Amount {
 
   start + ((end - start) * Int(along.part)).ceil_div(along.whole)
 }
+
+// Further along a rising line is never lower.
+pub proof fn rises_along(start: Amount, end: Amount, near: Fraction, far: Fraction) {
+  require start <= end, near.whole == far.whole, near.part <= far.part
+
+  claim blend(start, end, near) <= blend(start, end, far)
+}

@@ -1,0 +1,135 @@
+// Exceedance curves, and how to invert one at an availability.
+import ./availability { Availability, whole_year }
+import ./blend { Amount, Fraction, blend, rises_along }
+
+// A share of the year on a logarithmic scale, along which rain curves are nearly straight. All of
+// the year is 0, and each factor of ten adds a million. The smallest float fits.
+pub type Rarity = Int where 0 <= it <= 400_000_000
+
+// Returns none unless the percentage is above 0 and at most 100.
+pub fn rarity_of(percent: F64) -> Rarity? {
+  if not (0.0 < percent <= 100.0) { return none }
+  Rarity.of(try ((2.0 - percent.log10()) * 1e6).round().to_int())
+}
+
+// The rarity of the outage that each availability below 100% allows. The prover can't follow a
+// logarithm, so the build works them all out, and checks their order.
+const outage_rarities: List<Rarity> = List.filled_by(whole_year, target => {
+  rarity_of(F64(whole_year - target) / 100.0) else panic("an outage is a share of the year")
+})
+
+const is_in_order = outage_rarities.size == whole_year and outage_rarities.is_sorted()
+
+// Returns none for 100%, which allows no outage at all.
+pub fn outage_rarity(target: Availability) -> Rarity? { outage_rarities.get(target) }
+
+// The shares of the year that a curve has points for, commonest first.
+pub type Levels = List<Rarity> where it.size > 0, every i in 1..it.size { it[i - 1] < it[i] }
+
+// Each amount is exceeded for its level's share of the year, so a rarer one is never smaller.
+pub data Curve { levels: Levels, amounts: List<Amount> }
+  where amounts.size == levels.size, amounts.is_sorted()
+
+// Returns the amount that's exceeded no more often than the target allows, or none if the curve
+// doesn't reach that far.
+pub fn Curve.invert(self, target: Availability) -> Amount? {
+  claim (result is not none)
+    == (outage_rarity(target) is some(rarity) and rarity <= @levels[@levels.size - 1])
+
+  @amount_at(try outage_rarity(target))
+}
+
+fn Curve.amount_at(self, rarity: Rarity) -> Amount? {
+  claim (result is not none) == (rarity <= @levels[@levels.size - 1])
+  claim if result is some(amount) {
+    every i, level in @levels {
+      if level <= rarity { @amounts[i] <= amount }
+    }
+  }
+
+  claim if result is some(amount) {
+    every i, level in @levels {
+      if level >= rarity { @amounts[i] >= amount }
+    }
+  }
+
+  proof every_pair_in_order(@amounts)
+  proof every_pair_in_order(@levels)
+  next = try @first_reaching(rarity)
+
+  // Nothing is known about commoner rain, except that it's no heavier.
+  if next == 0 { return @amounts[0] }
+
+  blend(@amounts[next - 1], @amounts[next], progress(@levels[next - 1], rarity, @levels[next]))
+}
+
+fn Curve.first_reaching(self, rarity: Rarity) -> Int? {
+  @levels.find_where(level => level >= rarity)
+}
+
+fn progress(start: Rarity, at: Rarity, end: Rarity) -> Fraction {
+  require start < at <= end
+
+  Fraction { part: u32(at - start), whole: u32(end - start) }
+}
+
+// A stricter target never gives less, and a curve that reaches it also reaches the looser one.
+pub proof fn stricter_is_never_less(curve: Curve, loose: Availability, strict: Availability) {
+  require loose <= strict
+
+  claim if curve.invert(strict) is some(more) { curve.invert(loose) is some(less) and less <= more }
+
+  stricter_is_rarer(loose, strict)
+  if outage_rarity(loose) is some(common) and outage_rarity(strict) is some(rare) {
+    rarer_is_never_less(curve, common, rare)
+  }
+}
+
+proof fn stricter_is_rarer(loose: Availability, strict: Availability) {
+  require loose <= strict
+
+  claim if outage_rarity(strict) is some(rare) {
+    outage_rarity(loose) is some(common) and common <= rare
+  }
+
+  prove is_in_order
+
+  if strict < whole_year { every_pair_in_order(outage_rarities) }
+}
+
+proof fn rarer_is_never_less(curve: Curve, common: Rarity, rare: Rarity) {
+  require common <= rare
+
+  claim if curve.amount_at(common) is some(less) and curve.amount_at(rare) is some(more) {
+    less <= more
+  }
+
+  if curve.first_reaching(common) is some(i) and curve.first_reaching(rare) is some(j) {
+    prove i <= j
+    if i < j {
+      // One of the curve's points lies between them.
+      prove curve.amount_at(rare) is some(more) and curve.amounts[i] <= more
+      prove curve.amount_at(common) is some(less) and less <= curve.amounts[i]
+    } else if i > 0 {
+      spec start = curve.levels[i - 1]
+      spec end = curve.levels[i]
+      rises_along(
+        curve.amounts[i - 1],
+        curve.amounts[i],
+        progress(start, common, end),
+        progress(start, rare, end),
+      )
+    }
+  }
+}
+
+// If each item is in order with the next, then so are any two.
+proof fn every_pair_in_order(items: [Int]) {
+  require every i in 1..items.size { items[i - 1] <= items[i] }
+
+  claim every j in 0..items.size {
+    every i in 0..j { items[i] <= items[j] }
+  }
+
+  if items.size > 1 { every_pair_in_order(items[..items.size - 1]) }
+}
