@@ -22,3 +22,16 @@ pub proof fn rises_along(start: Amount, end: Amount, near: Fraction, far: Fracti
 
   claim blend(start, end, near) <= blend(start, end, far)
 }
+
+// Raising either end of a line never lowers a point on it.
+pub proof fn rises_with_its_ends(
+  start: Amount,
+  end: Amount,
+  new_start: Amount,
+  new_end: Amount,
+  along: Fraction,
+) {
+  require start <= new_start, end <= new_end
+
+  claim blend(start, end, along) <= blend(new_start, new_end, along)
+}

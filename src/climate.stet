@@ -1,0 +1,75 @@
+// Fetches the cells around a place from a loaded grid, and refuses any that isn't a rain curve.
+import grants
+import system
+import ./blend { Amount }
+import ./curve { Curve, Levels, Rarity, rarity_of }
+import ./globe { Place, surroundings }
+import ./grid_file { GridFile, GridFiles, Shape }
+import ./site { Site }
+
+// A rain curve's amounts are the units of this, which is in mm/h.
+pub type Rate = Decimal(3)
+
+// It's about four times the heaviest minute of rain on record, so more is a code for "no data".
+const max_mm_per_hour = 10_000.0
+
+pub type BadGrid =
+  | unreadable(reason: Text)
+  | bad_percents
+  | too_heavy(row: Size, column: Size)
+  | out_of_order(row: Size, column: Size)
+
+pub BadGrid is Shown {
+  fn text(self) -> LogLine {
+    match self {
+      :unreadable(reason) => "{system.unquoted_line(reason)}"
+      :bad_percents => "the percents must fall from left to right, and be above 0 and at most 100"
+      :too_heavy(row, column) =>
+        "the cell in row {row + 1}, column {column + 1} has a rate above {max_mm_per_hour} mm/h"
+      :out_of_order(row, column) =>
+        "the cell in row {row + 1}, column {column + 1} has a rate that's lower than the one before"
+    }
+  }
+}
+
+// A grid that stays loaded for as long as this value lives.
+pub type Climate { file: GridFile, shape: Shape, levels: Levels }
+
+pub fn Climate.open(folder: grants.Readable, name: Str) -> Climate {
+  file = GridFile.open(folder, name) catch e { fail BadGrid.unreadable(e.message) }
+  rarities: List<Rarity> =
+    file.percents().map(percent => rarity_of(percent) else fail BadGrid.bad_percents)
+  levels = Levels.of(rarities) else fail BadGrid.bad_percents
+  shape = file.shape()
+  Climate { file, shape, levels }
+}
+
+pub fn Climate.site(self, place: Place) -> Site {
+  around = surroundings(@shape, place)
+  Site {
+    north_west: @cell(around.north_row, around.west_column),
+    north_east: @cell(around.north_row, around.east_column),
+    south_west: @cell(around.south_row, around.west_column),
+    south_east: @cell(around.south_row, around.east_column),
+    southward: around.southward,
+    eastward: around.eastward,
+  }
+}
+
+fn Climate.cell(self, row: Size, column: Size) -> Curve {
+  proved require row < @shape.rows and column < @shape.columns
+  claim if succeeds { result.levels == @levels }
+
+  amounts =
+    @file.rates(row, column).map(rate => thousandths(rate) else fail BadGrid.too_heavy(row, column))
+  if amounts.size != @levels.size { panic("the C module gives one rate for each percentage") }
+  if not amounts.is_sorted() { fail BadGrid.out_of_order(row, column) }
+  Curve { levels: @levels, amounts }
+}
+
+fn thousandths(rate: F64) -> Amount? {
+  proved require rate.is_finite() and rate >= 0.0
+
+  if rate > max_mm_per_hour { return none }
+  Amount.of(try (rate * 1000.0).round().to_int())
+}
