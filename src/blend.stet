@@ -1,4 +1,5 @@
 // Linear interpolation in whole numbers, so that rounding can't spoil a bound or an order.
+must only panic explicitly
 
 // A rain rate or a fade, in the units of its last decimal place.
 pub type Amount = Int where 0 <= it <= 1_000_000_000

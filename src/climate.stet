@@ -33,15 +33,16 @@ pub BadGrid is Shown {
 }
 
 // A grid that stays loaded for as long as this value lives.
-pub type Climate { file: GridFile, shape: Shape, levels: Levels }
+pub type Climate { file: GridFile, shape: Shape, levels: Levels, pub readonly rarest_percent: F64 }
 
 pub fn Climate.open(folder: grants.Readable, name: Str) -> Climate {
   file = GridFile.open(folder, name) catch e { fail BadGrid.unreadable(e.message) }
+  percents = file.percents()
   rarities: List<Rarity> =
-    file.percents().map(percent => rarity_of(percent) else fail BadGrid.bad_percents)
+    percents.map(percent => rarity_of(percent) else fail BadGrid.bad_percents)
   levels = Levels.of(rarities) else fail BadGrid.bad_percents
   shape = file.shape()
-  Climate { file, shape, levels }
+  Climate { file, shape, levels, rarest_percent: percents[levels.size - 1] }
 }
 
 pub fn Climate.site(self, place: Place) -> Site {

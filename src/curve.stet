@@ -1,4 +1,6 @@
 // Exceedance curves, and how to invert one at an availability.
+must only panic explicitly
+
 import ./availability { Availability, whole_year }
 import ./blend { Amount, Fraction, blend, rises_along }
 

@@ -1,4 +1,6 @@
 // Turns a station's rain curve into the margin that a target needs.
+must only panic explicitly
+
 import ./attenuation { Link }
 import ./availability { Availability }
 import ./blend { Amount }

@@ -1,4 +1,6 @@
 // The rain at a station, interpolated from the four cells around it.
+must only panic explicitly
+
 import ./availability { Availability }
 import ./blend { Amount, Fraction, blend, rises_with_its_ends }
 import ./curve { Curve }

@@ -1,0 +1,105 @@
+// These tests run the real main, with the real C module.
+import server/scenarios { CommandResult, run_command }
+
+fn with_tool(scene: fn()) { scenarios.run(main, autostart: false, scene) }
+
+fn on_grid(name: Str, arguments: Str) -> CommandResult {
+  run_command("--grids testdata/grids --grid {name} {arguments}")
+}
+
+fn refused(exit_code: u8, message: Str) -> CommandResult {
+  CommandResult { exit_code, stderr: "rainfade: {message}\n" }
+}
+
+test "a station's margin is reported" with scenarios {
+  // The cell has 10 mm/h at 1%, which takes 0.98274 dB from each of 9.6 km.
+  expected = """
+    availability: 99.00%
+    link: 20 GHz at 30 degrees of elevation
+    rain rate: 10.000 mm/h
+    fade margin: 9.44 dB
+
+    """
+
+  with_tool(() => {
+    for longitude in ["180", "-180", "540"] {
+      expect on_grid("small.grid", "station 0 {longitude} 20 99%")
+        == CommandResult { stdout: expected }
+    }
+
+    // Straight up, the path is half as long.
+    expect on_grid("small.grid", "--elevation 90 station 0 180 20 99%").stdout
+      .ends_with(" 4.72 dB\n")
+  })
+}
+
+test "a bad query exits with 2" with scenarios {
+  with_tool(() => {
+    expect on_grid("small.grid", "station 91 0 20 99%")
+      == refused(2, "the latitude must be a number of degrees from -90 to 90")
+    expect on_grid("small.grid", "station 0 0 12000 99%")
+      == refused(2, "the frequency must be a number of GHz from 1 to 1000")
+    expect on_grid("small.grid", "station 0 0 20 100.01%")
+      == refused(2, "the availability must be from 0% to 100%")
+    expect on_grid("small.grid", "station 0 0 20 -1%")
+      == refused(2, "the availability must be from 0% to 100%")
+    expect on_grid("small.grid", "--elevation 4 station 0 0 20 99%").exit_code == 2
+  })
+}
+
+test "a grid that can't answer exits with 1" with scenarios {
+  with_tool(() => {
+    expect on_grid("small.grid", "station 0 0 20 100%")
+      == refused(1, "no margin can be given, as the grid stops at 0.01% of the year")
+    expect on_grid("nan.grid", "station 0 0 20 99%")
+      == refused(1, "nan.grid: line 5: a rate is negative or not finite")
+    expect on_grid("bad-poles.grid", "station -80 0 20 99%")
+      == refused(1, "the cell in row 5, column 1 has a rate above 10000 mm/h")
+  })
+}
+
+fn run_batch(options: Str, input: Str) -> CommandResult {
+  run_command("--grids testdata/grids --grid small.grid {options} batch", input: input)
+}
+
+const header = "name,latitude,longitude,ghz,availability"
+const report_header = "name,rain_mm_per_hour,margin_db"
+
+test "a batch has a row for each station, which may have its own elevation" with scenarios {
+  with_tool(() => {
+    expect run_batch("", "{header}\n\"Dish, east\",0,180,20,99%\nPole, 90, 0, 20, 99%\n")
+      == CommandResult { stdout: "{report_header}\n\"Dish, east\",10.000,9.44\nPole,0.000,0.00\n" }
+    expect run_batch("--elevation 90", "{header}, Elevation\nA,0,180,20,99%,30\nB,0,180,20,99%,\n")
+      == CommandResult { stdout: "{report_header}\nA,10.000,9.44\nB,10.000,4.72\n" }
+    expect run_batch("", "{header}\n") == CommandResult { stdout: "{report_header}\n" }
+  })
+}
+
+test "a refused station doesn't stop the others" with scenarios {
+  input = "{header},elevation\nA,0,0,20,101%,\nB,0,0,20,100%,\nC,0,0,20,99%,2\nD,0,180,20,99%,\n"
+  stderr = """
+    rainfade: line 2: the availability must be from 0% to 100%
+    rainfade: line 3: no margin can be given, as the grid stops at 0.01% of the year
+    rainfade: line 4: the elevation must be a number of degrees from 5 to 90
+
+    """
+
+  stdout = "{report_header}\nA,,\nB,,\nC,,\nD,10.000,9.44\n"
+  with_tool(() => {
+    expect run_batch("", input) == CommandResult { exit_code: 1, stdout, stderr }
+  })
+}
+
+test "input that isn't a table of stations exits with 2, and reports on none" with scenarios {
+  input = each(
+    "{header}\nA,0,180,20,99%\nB,0,180,20\n",
+    "name,latitude,longitude,ghz\nA,0,180,20\n",
+    "{header},elevaton\nA,0,180,20,99%,10\n",
+    "A,0,180,20,99%\n",
+    "",
+  )
+  with_tool(() => {
+    outcome = run_batch("", input)
+    expect outcome.exit_code == 2 and outcome.stdout == ""
+  })
+}

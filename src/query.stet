@@ -1,0 +1,61 @@
+// A planner's question about one station, and its answer.
+import ./attenuation { Elevation, Frequency, Link }
+import ./availability { Availability }
+import ./climate { BadGrid, Climate, Rate }
+import ./fade { Decibels }
+import ./globe { Place }
+
+pub data Query { place: Place, frequency: Frequency, target: Availability, elevation: Elevation }
+
+pub data BadQuery { message: LogLine }
+
+pub BadQuery is Shown {
+  fn text(self) -> LogLine { @message }
+}
+
+pub fn Query.parse(
+  latitude: Str,
+  longitude: Str,
+  frequency: Str,
+  target: Str,
+  elevation: Elevation,
+) -> Query {
+  Query {
+    place: Place.parse(latitude, longitude) catch e { fail BadQuery { message: e.message } },
+    frequency: parse_frequency(frequency)
+      else fail BadQuery { message: "the frequency must be a number of GHz from 1 to 1000" },
+    target: availability.parse(target) catch e { fail BadQuery { message: e.message } },
+    elevation,
+  }
+}
+
+fn parse_frequency(text: Str) -> Frequency? { Frequency.of(try text.to_float()) }
+
+pub fn parse_elevation(text: Str) -> Elevation {
+  if text.to_float() is some(degrees) and Elevation.of(degrees) is some(elevation) {
+    return elevation
+  }
+
+  fail BadQuery { message: "the elevation must be a number of degrees from 5 to 90" }
+}
+
+pub data Answer { rate: Rate, margin: Decibels }
+
+pub type NoMargin = bad_grid(BadGrid) | too_strict(rarest_percent: F64)
+
+pub NoMargin is Shown {
+  fn text(self) -> LogLine {
+    match self {
+      :bad_grid(problem) => problem.text()
+      :too_strict(percent) => "no margin can be given, as the grid stops at {percent}% of the year"
+    }
+  }
+}
+
+pub fn Query.answer(self, climate: Climate) -> Answer {
+  site = climate.site(@place) catch e { fail NoMargin.bad_grid(e) }
+  link = Link.new(@place.degrees_from_equator(), @frequency, @elevation)
+  rate = site.rate(@target) else fail NoMargin.too_strict(climate.rarest_percent)
+  margin = fade.margin(link, site.rain(), @target) else panic("a target with a rate has a margin")
+  Answer { rate: Rate.units(rate), margin: Decibels.units(margin) }
+}
