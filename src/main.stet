@@ -2,6 +2,7 @@
 import cli
 import grants
 import io
+import system
 import ./attenuation { Elevation }
 import ./availability
 import ./batch
@@ -41,7 +42,10 @@ fn report_station(climate: Climate, query: Query) -> u8 {
 fn report_batch(climate: Climate, elevation: Elevation) -> u8 {
   bytes = io.read_stdin() catch e { return io.report(2, "rainfade: {e}") }
   input = bytes.utf8() else return io.report(2, "rainfade: the stations aren't UTF-8 text")
-  report = batch.report(climate, input, elevation) catch e { return io.report(2, "rainfade: {e}") }
+  report = batch.report(climate, input, elevation) catch e {
+    return io.report(2, "rainfade: {system.unquoted_line("{e}")}")
+  }
+
   io.write_stdout(report.table) catch e { return io.report(1, "rainfade: output was lost: {e}") }
   for problem in report.problems { Log.line("rainfade: {problem}") }
   if report.problems.is_empty() { 0 } else { 1 }

@@ -103,3 +103,10 @@ test "input that isn't a table of stations exits with 2, and reports on none" wi
     expect outcome.exit_code == 2 and outcome.stdout == ""
   })
 }
+
+test "a row of the wrong length is reported by its line" with scenarios {
+  with_tool(() => {
+    expect run_batch("", "{header}\nA,0,180,20\n")
+      == refused(2, "a row has a different number of cells than the header, on line 2")
+  })
+}

@@ -1,0 +1,23 @@
+#!/usr/bin/env python3
+"""Loads a grid as fine as ITU-R P.837's, an eighth of a degree, and asks about 100,000 stations.
+Loading it again for each one would take days."""
+import os
+import subprocess
+
+ROWS, COLUMNS, STATIONS = 1441, 2880, 100_000
+
+# At 0.01%, a cell's rate is 50 mm/h plus a hundredth of its column.
+row = "".join(f"0.125 2.5 12.75 {50 + column / 100:.2f} 140.5\n" for column in range(COLUMNS))
+with open("large.grid", "w") as file:
+    file.write(f"rows {ROWS}\ncolumns {COLUMNS}\npercents 5 1 0.1 0.01 0.001\n")
+    file.writelines([row] * ROWS)
+    file.write("end\n")
+
+lines = ["name,latitude,longitude,ghz,availability"]
+lines += [f"{i},{i % 181 - 90},{i / 8 - 180},20,99.99%" for i in range(STATIONS)]
+command = [os.environ["PROGRAM"], "--grids", ".", "--grid", "large.grid", "batch"]
+output = subprocess.check_output(command, input="\n".join(lines), text=True)
+os.remove("large.grid")
+
+rates = [line.split(",")[1] for line in output.splitlines()[1:]]
+assert rates == [f"{50 + i % COLUMNS / 100:.3f}" for i in range(STATIONS)]
