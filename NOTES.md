@@ -18,5 +18,24 @@
 3. The rain rate at my station never leaves the range of the four cells around it.
 4. Asking for a stricter availability never gives me a smaller margin.
 5. A grid value that's negative or not finite is never used.
-6. I'm never given a margin that's too small for rain which the grid says falls at my station at
-   least as often as my target allows.
+6. My margin covers the fade of all rain that the grid says falls at my station at least as often
+   as my target allows.
+
+## Other rules
+- An availability is never rounded, so 99.999% is refused. The % sign is optional, except above 0
+  and up to 1, where the number could be a fraction.
+- Any finite longitude is accepted, and wraps. A place is rounded to a millionth of a degree.
+- The frequency is from 1 to 1000 GHz, and the elevation from 5° to 90°, which is what the model covers.
+- A grid's rates are rounded to the nearest 0.001 mm/h. After that, rates round up to 0.001 mm/h,
+  and margins up to 0.01 dB.
+- One negative or non-finite rate refuses the whole file. A rate too large for a 32-bit float counts
+  as not finite.
+- A cell whose rates fall as the rain gets rarer, or that has one above 10,000 mm/h (a code for "no
+  data"), refuses only the stations that have it among their four. Messages count rows and columns
+  from 1.
+- `--grid` is a file's name, with no slash.
+- The freezing level is 4.8 km within 30° of the equator, and falls to 0.8 km at 70°. It's held
+  there up to the poles, where the model would have rain cost nothing.
+- Where the model gives heavier rain less fade, as it can on a low path, the deeper fade is kept.
+- A batch's column names may be in any order and case, and spaces around cells are ignored. An
+  unknown column or a malformed row refuses the whole batch. An empty elevation means `--elevation`.

@@ -1,3 +1,70 @@
 # Rain grid fade margins
 Says how much signal margin a satellite ground station needs, so that rain interrupts it no more
-often than a target allows.
+often than a target allows. An ANSI C module, in c/, loads a climate grid of rain rates and keeps it
+in memory. It runs in a sandbox, where the only folder of yours that it can read is `--grids`.
+
+## Running it
+Build it with `stet build`, which needs a C compiler. Then give it a latitude, a longitude (north
+and east are positive), a frequency in GHz and an availability:
+
+    $ tmp/main --grids grids --grid sample.grid station -18.14 178.44 20 99.95%
+    availability: 99.95%
+    link: 20 GHz at 30 degrees of elevation
+    rain rate: 42.297 mm/h
+    fade margin: 33.88 dB
+
+**The sample grid's rates are made up.** Plan a real link from a real grid, and give its real
+`--elevation`, which is otherwise 30 degrees.
+
+`batch` loads the grid once for many stations. It reads CSV with the columns name, latitude,
+longitude, ghz, availability and optionally elevation. On a grid of an eighth of a degree, with four
+million cells, 100,000 stations take about 6 seconds, and the grid takes 85 MB.
+
+    $ tmp/main --grids grids --grid sample.grid batch < examples/stations.csv
+    name,rain_mm_per_hour,margin_db
+    Suva,42.297,33.88
+    Apia,45.207,25.91
+    Goonhilly,27.125,6.39
+
+It exits with 2 for a bad command line or CSV. It exits with 1 if the grid can't be used or doesn't
+reach the target, or if any station in a batch was refused. That station's figures are left empty,
+and standard error says why.
+
+## Grid files
+    # Comments and blank lines are ignored.
+    rows 2
+    columns 2
+    percents 1 0.1 0.01
+    0.5 2 6    # 90 N, 180 W
+    0.5 2 6    # 90 N, 0
+    0 1 3      # 90 S, 180 W
+    0 1 3      # 90 S, 0
+    end
+
+Rows are evenly spaced from the north pole to the south pole, and include both. Columns are evenly
+spaced eastward from 180° W, which isn't repeated as 180° E. Each cell's line has the rate in mm/h
+that's exceeded for each of the `percents` of the year, from the commonest to the rarest.
+
+## How the margin is worked out
+The station's rain curve is a bilinear blend of the four cells around it. Each of its rates becomes
+a fade, by ITU-R P.838-3 and the Simple Attenuation Model, at sea level with circular polarization.
+The rate and the fade are then each read at the target, linearly in the logarithm of the percentage.
+NOTES.md has the finer points.
+
+## What's proved
+- The rows and columns that are chosen for a place are the ones on either side of it, and the column
+  east of the last is the first. Reading the place from text is only tested.
+- An availability that's accepted is exactly the number of basis points that was written, from 0 to
+  10000. With its % sign, every such value is accepted.
+- An interpolated rate is within the range of the four cells' rates, at each of the grid's
+  percentages and at the target. Fetching those cells from C is only tested.
+- For the same station and link, a stricter target never gets a smaller margin, and if it gets a
+  margin, so does every looser one.
+- A margin covers the model's fade at each of the grid's percentages that's at least as common as
+  the target's outage. The model itself, and the logarithm that places a percentage, are only tested.
+
+**Checked as it runs:** the C module refuses a file with a negative or non-finite rate, and each rate
+is checked again as it arrives from C. One that failed there would stop the program.
+
+**Only tested:** all of the C and its sandbox, the command line, the CSV and the printing. The tests
+compare the built program with a plain model on random grids, but not with measured fades.
