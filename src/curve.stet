@@ -107,12 +107,14 @@ proof fn rarer_is_never_less(curve: Curve, common: Rarity, rare: Rarity) {
   }
 
   if curve.first_reaching(common) is some(i) and curve.first_reaching(rare) is some(j) {
-    prove i <= j
     if i < j {
-      // One of the curve's points lies between them.
-      prove curve.amount_at(rare) is some(more) and curve.amounts[i] <= more
+      // One of the curve's points lies between them. It's no lower than the commoner amount,
       prove curve.amount_at(common) is some(less) and less <= curve.amounts[i]
+
+      // and no higher than the rarer one.
+      prove curve.amount_at(rare) is some(more) and curve.amounts[i] <= more
     } else if i > 0 {
+      // Both are on the same straight piece.
       spec start = curve.levels[i - 1]
       spec end = curve.levels[i]
       rises_along(

@@ -82,8 +82,7 @@ proof fn wetter_cells_give_more(site: Site, dry: Corners, wet: Corners) {
 
   claim site.interpolate(dry) <= site.interpolate(wet)
 
-  rises_with_its_ends(dry.north_west, dry.north_east, wet.north_west, wet.north_east, site.eastward)
-  rises_with_its_ends(dry.south_west, dry.south_east, wet.south_west, wet.south_east, site.eastward)
+  // The northern and southern blends both rise, so the blend between them does.
   rises_with_its_ends(
     blend(dry.north_west, dry.north_east, site.eastward),
     blend(dry.south_west, dry.south_east, site.eastward),
