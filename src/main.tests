@@ -110,3 +110,87 @@ test "a row of the wrong length is reported by its line" with scenarios {
       == refused(2, "a row has a different number of cells than the header, on line 2")
   })
 }
+
+fn reported(percent: Str, ghz: Int, elevation: Int, rate: Str, margin: Str) -> CommandResult {
+  stdout = """
+    availability: {percent}%
+    link: {ghz} GHz at {elevation} degrees of elevation
+    rain rate: {rate} mm/h
+    fade margin: {margin} dB
+
+    """
+
+  CommandResult { stdout }
+}
+
+test "a rate gets the same margin whether or not the grid lists its percentage" with scenarios {
+  grid = each("even.grid", "even-finer.grid")
+  with_tool(() => {
+    expect on_grid(grid, "--elevation 10 station 0 0 20 99.5%")
+      == reported("99.50", 20, 10, "10.021", "27.20")
+  })
+}
+
+test "a margin covers lighter rain that fades more, though the grid doesn't list it"
+    with scenarios {
+  with_tool(() => {
+    expect on_grid("dip.grid", "--elevation 5 station 0 0 30 99.9%")
+      == reported("99.90", 30, 5, "14.000", "110.30")
+  })
+}
+
+test "a margin between two percentages is no more than its rate needs" with scenarios {
+  with_tool(() => {
+    expect on_grid("even.grid", "--elevation 60 station 50 0 12 99.7%")
+      == reported("99.70", 12, 60, "14.458", "1.77")
+  })
+}
+
+fn batch_on_grid(name: Str, rows: [Str]) -> CommandResult {
+  input = "{header},elevation\n{rows.join("\n")}\n"
+  run_command("--grids testdata/grids --grid {name} batch", input: input)
+}
+
+test "a batch's margins hold level while heavier rain fades less" with scenarios {
+  rows = [
+    "A,0,0,30,99%,5",
+    "B,0,0,30,99.3%,5",
+    "C,0,0,30,99.5%,5",
+    "D,0,0,30,99.7%,5",
+    "E,0,0,30,99.8%,5",
+    "F,0,0,30,99.9%,5",
+    "G,0,0,30,99.95%,5",
+  ]
+  stdout = """
+    {report_header}
+    A,4.000,47.00
+    B,7.099,80.18
+    C,10.021,110.30
+    D,14.458,110.30
+    E,17.980,110.30
+    F,24.000,110.30
+    G,37.848,119.38
+
+    """
+
+  with_tool(() => {
+    expect batch_on_grid("even.grid", rows) == CommandResult { stdout }
+  })
+}
+
+test "margins follow the rates across the date line" with scenarios {
+  rows = ["East,-18,135,20,99.5%,15", "Line,-18,180,20,99.5%,15", "West,-18,-135,20,99.5%,15"]
+  stdout = "{report_header}\nEast,11.828,20.48\nLine,16.236,25.47\nWest,9.823,17.90\n"
+  with_tool(() => {
+    expect batch_on_grid("date-line.grid", rows) == CommandResult { stdout }
+  })
+}
+
+test "a target looser than the grid gets a margin, and a stricter one doesn't" with scenarios {
+  rows = ["Loose,0,0,20,95%,30", "Last,0,0,20,99.99%,30", "All,0,0,20,100%,30"]
+  stdout = "{report_header}\nLoose,4.000,3.71\nLast,70.000,53.65\nAll,,\n"
+  stderr = "rainfade: line 4: no margin can be given, as the grid stops at 0.01% of the year\n"
+  with_tool(() => {
+    expect batch_on_grid("even.grid", rows) == CommandResult { exit_code: 1, stdout, stderr }
+  })
+}
