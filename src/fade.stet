@@ -56,7 +56,7 @@ fn fade_curve(link: Link, rain: Curve) -> Curve {
 }
 
 // Takes thousandths of a mm/h, and rounds up to hundredths of a dB.
-fn fade(link: Link, rate: Amount) -> Amount {
+pub fn fade(link: Link, rate: Amount) -> Amount {
   hundredths = (link.decibels(F64(rate) / 1000.0) * 100.0).ceil()
   hundredths.to_int(0, 1_000_000_000)
     else panic("the heaviest rain that's allowed has a fade that fits")

@@ -52,10 +52,17 @@ pub NoMargin is Shown {
   }
 }
 
+fn Query.link(self) -> Link {
+  Link.new(@place.degrees_from_equator(), @frequency, @elevation)
+}
+
 pub fn Query.answer(self, climate: Climate) -> Answer {
+  // **Enough.** The margin covers the fade of the rate that's given with it.
+  claim if succeeds { fade.fade(@link(), result.rate.units) <= result.margin.units }
+
   site = climate.site(@place) catch e { fail NoMargin.bad_grid(e) }
-  link = Link.new(@place.degrees_from_equator(), @frequency, @elevation)
   rate = site.rate(@target) else fail NoMargin.too_strict(climate.rarest_percent)
-  margin = fade.margin(link, site.rain(), @target) else panic("a target with a rate has a margin")
+  margin =
+    fade.margin(@link(), site.rain(), @target) else panic("a target with a rate has a margin")
   Answer { rate: Rate.units(rate), margin: Decibels.units(margin) }
 }

@@ -10,10 +10,10 @@ PERCENTS = [5, 1, 0.3, 0.1, 0.02, 0.005]
 K, ALPHA = 0.093875, 1.01989  # ITU-R P.838-3 at 20 GHz, for circular polarization
 
 
-def run(grid, stations):
+def run(grid, stations, percents=PERCENTS):
     """Returns a (rate, margin) for each (latitude, longitude, basis points, elevation)."""
     with open("random.grid", "w") as file:
-        print(f"rows {len(grid)}\ncolumns {len(grid[0])}\npercents", *PERCENTS, file=file)
+        print(f"rows {len(grid)}\ncolumns {len(grid[0])}\npercents", *percents, file=file)
         for row in grid:
             for cell in row:
                 print(*cell, file=file)
@@ -65,9 +65,19 @@ def check_station(grid, station, rate, margin):
     around = [invert(cell, points) for _, cell in cells]
     assert min(around) - 0.0001 <= rate <= max(around) + 0.0011, (station, rate, around)
 
-    fades = [fade(level, lat, elevation) for level in rain]
-    expected = invert([max(fades[: i + 1]) for i in range(len(fades))], points)
-    assert expected * 0.9998 <= margin <= expected * 1.0002 + 0.035, (station, margin, expected)
+    # The margin is the deepest fade of the printed rate and of each whole mm/h below it.
+    expected = max(fade(lighter, lat, elevation) for lighter in [*range(math.ceil(rate)), rate])
+    assert expected * 0.9998 <= margin <= expected * 1.0002 + 0.01, (station, margin, expected)
+
+
+def check_other_percents(stations, answers):
+    """Puts each station on a cell that lists only its rate, and expects the same answers."""
+    row = [[rate] for rate, _ in answers]
+    moved = [
+        (lat, round(column * 360 / len(row) - 180, 6), 9999, elevation)
+        for column, (lat, _, _, elevation) in enumerate(stations)
+    ]
+    assert run([row, row], moved, [0.01]) == answers
 
 
 rng = random.Random(1)
@@ -85,8 +95,10 @@ for rows, columns in [(2, 2), (3, 4), (8, 7), (19, 36)]:
         )
         for _ in range(500)
     ]
-    for station, answer in zip(stations, run(grid, stations)):
+    answers = run(grid, stations)
+    for station, answer in zip(stations, answers):
         check_station(grid, station, *answer)
+    check_other_percents(stations, answers)
 
     # At 5 degrees, a heavier storm can fade less than a lighter one.
     margins = [margin for _, margin in run(grid, [(12, 179.5, points, 5) for points in range(10000)])]
