@@ -20,6 +20,9 @@
 5. A grid value that's negative or not finite is never used.
 6. My margin covers the fade of all rain that the grid says falls at my station at least as often
    as my target allows.
+7. My margin covers the fade of the rain rate printed beside it, and of all lighter rain.
+8. The same rain rate, on the same link at the same latitude, gets the same margin, whichever
+   percentages the grid lists.
 
 ## Other rules
 - An availability is never rounded, so 99.999% is refused. The % sign is optional, except above 0
@@ -36,6 +39,5 @@
 - `--grid` is a file's name, with no slash.
 - The freezing level is 4.8 km within 30° of the equator, and falls to 0.8 km at 70°. It's held
   there up to the poles, where the model would have rain cost nothing.
-- Where the model gives heavier rain less fade, as it can on a low path, the deeper fade is kept.
 - A batch's column names may be in any order and case, and spaces around cells are ignored. An
   unknown column or a malformed row refuses the whole batch. An empty elevation means `--elevation`.

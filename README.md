@@ -11,7 +11,7 @@ and east are positive), a frequency in GHz and an availability:
     availability: 99.95%
     link: 20 GHz at 30 degrees of elevation
     rain rate: 42.297 mm/h
-    fade margin: 33.88 dB
+    fade margin: 34.47 dB
 
 **The sample grid's rates are made up.** Plan a real link from a real grid, and give its real
 `--elevation`, which is otherwise 30 degrees.
@@ -22,8 +22,8 @@ million cells, 100,000 stations take about 6 seconds, and the grid takes 85 MB.
 
     $ tmp/main --grids grids --grid sample.grid batch < examples/stations.csv
     name,rain_mm_per_hour,margin_db
-    Suva,42.297,33.88
-    Apia,45.207,25.91
+    Suva,42.297,34.47
+    Apia,45.207,25.89
     Goonhilly,27.125,6.39
 
 It exits with 2 for a bad command line or CSV. It exits with 1 if the grid can't be used or doesn't
@@ -46,22 +46,29 @@ spaced eastward from 180° W, which isn't repeated as 180° E. Each cell's line 
 that's exceeded for each of the `percents` of the year, from the commonest to the rarest.
 
 ## How the margin is worked out
-The station's rain curve is a bilinear blend of the four cells around it. Each of its rates becomes
-a fade, by ITU-R P.838-3 and the Simple Attenuation Model, at sea level with circular polarization.
-The rate and the fade are then each read at the target, linearly in the logarithm of the percentage.
-NOTES.md has the finer points.
+Each of the four cells around the station is read at the target, linearly in the logarithm of the
+percentage, and the rain rate is a bilinear blend of those. ITU-R P.838-3 and the Simple Attenuation
+Model turn rain into a fade, at sea level with circular polarization. The margin is the deepest fade
+of any rain from none up to the printed rate, rounded up to 0.01 dB. That's the rate's own fade,
+except on a low path, where 10 mm/h can fade more than heavier rain. NOTES.md has the finer points.
 
 ## What's proved
 - The rows and columns that are chosen for a place are the ones on either side of it, and the column
   east of the last is the first. Reading the place from text is only tested.
 - An availability that's accepted is exactly the number of basis points that was written, from 0 to
   10000. With its % sign, every such value is accepted.
-- An interpolated rate is within the range of the four cells' rates, at each of the grid's
-  percentages and at the target. Fetching those cells from C is only tested.
-- For the same station and link, a stricter target never gets a smaller margin, and if it gets a
-  margin, so does every looser one.
-- A margin covers the model's fade at each of the grid's percentages that's at least as common as
-  the target's outage. The model itself, and the logarithm that places a percentage, are only tested.
+- An interpolated rate is within the range of the four cells' rates at the target. Fetching those
+  cells from C is only tested.
+- For the same station, a stricter target never gets lighter rain, and if it gets a rate, so does
+  every looser one. The rate is no lighter than the station's rain at each of the grid's percentages
+  that's at least as common as the target's outage. The logarithm that places a percentage is only
+  tested.
+- A margin covers the model's fade at the rate that's given with it, and is the fade of that rain or
+  of some lighter rain. The model itself, and rounding its fade up, are only tested.
+- A margin depends on nothing but that rate and the link: its frequency, elevation and latitude.
+- **Provided that the model's fade has no peak but the one at 10 mm/h,** a margin covers all lighter
+  rain too, and a stricter target never gets a smaller margin on the same link. That the model has
+  this shape is only tested, on random links and on the low paths where it dips.
 
 **Checked as it runs:** the C module refuses a file with a negative or non-finite rate, and each rate
 is checked again as it arrives from C. One that failed there would stop the program.

@@ -6,6 +6,9 @@ pub type Frequency = F64 where 1.0 <= it <= 1000.0
 // In degrees above the horizon. Any lower, and the path's length depends on the Earth's curve.
 pub type Elevation = F64 where 5.0 <= it <= 90.0
 
+// In mm/h. The model treats heavier rain as a storm.
+pub const heaviest_light_rain = 10
+
 // Rain of R mm/h takes k * R^alpha dB from each kilometre.
 data PowerLaw { k: F64, alpha: F64 }
 
@@ -94,10 +97,11 @@ pub fn Link.new(degrees_from_equator: F64, frequency: Frequency, elevation: Elev
 // below the freezing level. Heavier rain reaches higher, but thins out away from the station.
 pub fn Link.decibels(self, mm_per_hour: F64) -> F64 {
   per_km = @law.k * mm_per_hour.pow(@law.alpha)
-  if mm_per_hour <= 10.0 { return per_km * @freezing_km / @elevation.sin() }
+  heaviness = mm_per_hour / F64(heaviest_light_rain)
+  if heaviness <= 1.0 { return per_km * @freezing_km / @elevation.sin() }
 
-  path_km = (@freezing_km + (mm_per_hour / 10.0).log10()) / @elevation.sin()
-  thinning_per_km = @law.alpha * (mm_per_hour / 10.0).ln() * @elevation.cos() / 22.0
+  path_km = (@freezing_km + heaviness.log10()) / @elevation.sin()
+  thinning_per_km = @law.alpha * heaviness.ln() * @elevation.cos() / 22.0
 
   // Straight up, the thinning is tiny but not 0, as no float is exactly a right angle.
   per_km * -(-thinning_per_km * path_km).expm1() / thinning_per_km

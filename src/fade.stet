@@ -1,58 +1,69 @@
-// Turns a station's rain curve into the margin that a target needs.
+// Turns a rain rate into the margin that it needs.
 must only panic explicitly
 
-import ./attenuation { Link }
+import ./attenuation { Link, heaviest_light_rain }
 import ./availability { Availability }
 import ./blend { Amount }
-import ./curve { Curve, outage_rarity, stricter_is_never_less }
+import ./site { Site, stricter_is_never_lighter }
 
-// A fade curve's amounts are the units of this.
+// Fades and margins are in the units of this.
 pub type Decibels = Decimal(2)
 
-// Returns none if the rain curve doesn't reach the target.
-pub fn margin(link: Link, rain: Curve, target: Availability) -> Amount? {
-  claim (result is not none) == (rain.invert(target) is not none)
+// On a long, low path the model's fade peaks where light rain ends, since a heavier storm is
+// narrower. It dips, and then climbs for good.
+const peak_rate: Amount = heaviest_light_rain * 1000
 
-  // **Enough.** It covers all rain that falls at least as often as the target allows.
-  claim if result is some(margin) and outage_rarity(target) is some(allowed) {
-    every i, level in rain.levels {
-      if level <= allowed { fade(link, rain.amounts[i]) <= margin }
-    }
+// The deepest fade of any rain from none up to this rate.
+pub fn margin(link: Link, rate: Amount) -> Amount {
+  // **Enough.** It covers this rain, and all that's lighter.
+  claim fade(link, rate) <= result
+  claim if has_one_peak(link, rate) {
+    every lighter in 0..=rate { fade(link, lighter) <= result }
+  } by {
+    if has_one_peak(link, rate) { deepest_is_at_peak_or_end(link, rate) }
   }
 
-  fade_curve(link, rain).invert(target)
+  // **No more than that.**
+  claim any lighter in 0..=rate { fade(link, lighter) == result }
+
+  max(fade(link, min(rate, peak_rate)), fade(link, rate))
 }
 
-// **Stricter is never smaller.** And if a target gets a margin, so does every looser one.
+// Up to this rate, the fade only falls after the peak, and while it's no deeper than there. The
+// prover can't follow the model's powers and logarithms, so the tests check this instead.
+pub spec fn has_one_peak(link: Link, heaviest: Amount) -> Bool {
+  every rate in 0..heaviest {
+    fade(link, rate) <= fade(link, rate + 1)
+      or (rate >= peak_rate and fade(link, rate) <= fade(link, peak_rate))
+  }
+}
+
+proof fn deepest_is_at_peak_or_end(link: Link, rate: Amount) {
+  require has_one_peak(link, rate)
+
+  claim every lighter in 0..=rate {
+    fade(link, lighter) <= max(fade(link, min(rate, peak_rate)), fade(link, rate))
+  }
+
+  if rate > 0 { deepest_is_at_peak_or_end(link, rate - 1) }
+}
+
+// **Stricter is never smaller.**
 pub proof fn stricter_never_needs_less(
   link: Link,
-  rain: Curve,
+  site: Site,
   loose: Availability,
   strict: Availability,
 ) {
   require loose <= strict
+  require site.rate(strict) is some(heaviest) and has_one_peak(link, heaviest)
 
-  claim if margin(link, rain, strict) is some(more) {
-    margin(link, rain, loose) is some(less) and less <= more
+  claim if site.rate(loose) is some(light) and site.rate(strict) is some(heavy) {
+    if margin(link, light) returns less and margin(link, heavy) returns more { less <= more }
   }
 
-  stricter_is_never_less(fade_curve(link, rain), loose, strict)
-}
-
-// Each level's fade is exceeded as often as its rain. On a long, low path the model can give a
-// heavier storm less fade, as it's narrower. But a margin has to survive the lighter storm too, so
-// each level keeps the deepest fade so far.
-fn fade_curve(link: Link, rain: Curve) -> Curve {
-  claim result.levels == rain.levels
-  claim every i, deepest in result.amounts { fade(link, rain.amounts[i]) <= deepest }
-
-  var amounts = List<Amount>(), deepest: Amount = 0
-  for rate in rain.amounts {
-    deepest = max(deepest, fade(link, rate))
-    amounts.push(deepest)
-  }
-
-  Curve { levels: rain.levels, amounts }
+  stricter_is_never_lighter(site, loose, strict)
+  if site.rate(strict) is some(heavy) { deepest_is_at_peak_or_end(link, heavy) }
 }
 
 // Takes thousandths of a mm/h, and rounds up to hundredths of a dB.

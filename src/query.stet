@@ -60,9 +60,12 @@ pub fn Query.answer(self, climate: Climate) -> Answer {
   // **Enough.** The margin covers the fade of the rate that's given with it.
   claim if succeeds { fade.fade(@link(), result.rate.units) <= result.margin.units }
 
+  // **Same rain, same margin.** The grid has no say in it, except through that rate.
+  claim if succeeds {
+    result.margin.units == fade.margin(@link(), result.rate.units)
+  }
+
   site = climate.site(@place) catch e { fail NoMargin.bad_grid(e) }
   rate = site.rate(@target) else fail NoMargin.too_strict(climate.rarest_percent)
-  margin =
-    fade.margin(@link(), site.rain(), @target) else panic("a target with a rate has a margin")
-  Answer { rate: Rate.units(rate), margin: Decibels.units(margin) }
+  Answer { rate: Rate.units(rate), margin: Decibels.units(fade.margin(@link(), rate)) }
 }

@@ -3,7 +3,7 @@ must only panic explicitly
 
 import ./availability { Availability }
 import ./blend { Amount, Fraction, blend, rises_with_its_ends }
-import ./curve { Curve }
+import ./curve { Curve, outage_rarity, stricter_is_never_less }
 
 pub data Site {
   north_west: Curve,
@@ -25,22 +25,9 @@ spec fn Corners.span(self, rate: Int) -> Bool {
     and (@north_west >= rate or @north_east >= rate or @south_west >= rate or @south_east >= rate)
 }
 
-// The station's own exceedance curve.
-pub fn Site.rain(self) -> Curve {
-  claim result.levels == @north_west.levels
-  claim every level, rate in result.amounts { @rates_at_level(level).span(rate) }
-
-  levels = @north_west.levels
-  amounts = List.filled_by(levels.size, level => @interpolate(@rates_at_level(level)))
-  prove every level in 1..levels.size { amounts[level - 1] <= amounts[level] } by {
-    wetter_cells_give_more(self, @rates_at_level(level - 1), @rates_at_level(level))
-  }
-
-  Curve { levels, amounts }
-}
-
 // The rate that's exceeded as often as the target allows, or none if the grid doesn't reach that
-// far. Inverting `rain()` would be the same but for rounding, which could leave the cells' range.
+// far. Blending the cells' curves before inverting would round differently, and could leave their
+// range.
 pub fn Site.rate(self, target: Availability) -> Amount? {
   claim (result is not none) == (@north_west.invert(target) is not none)
   claim if result is some(rate) { @rates_at_target(target) is some(cells) and cells.span(rate) }
@@ -48,7 +35,35 @@ pub fn Site.rate(self, target: Availability) -> Amount? {
   @interpolate(try @rates_at_target(target))
 }
 
-fn Site.rates_at_level(self, level: Size) -> Corners {
+// A stricter target never gets lighter rain, and if it gets a rate, so does every looser one.
+pub proof fn stricter_is_never_lighter(site: Site, loose: Availability, strict: Availability) {
+  require loose <= strict
+
+  claim if site.rate(strict) is some(heavy) { site.rate(loose) is some(light) and light <= heavy }
+
+  stricter_is_never_less(site.north_west, loose, strict)
+  stricter_is_never_less(site.north_east, loose, strict)
+  stricter_is_never_less(site.south_west, loose, strict)
+  stricter_is_never_less(site.south_east, loose, strict)
+  if site.rates_at_target(loose) is some(dry) and site.rates_at_target(strict) is some(wet) {
+    wetter_cells_give_more(site, dry, wet)
+  }
+}
+
+// Rain that the grid lists as falling at least as often as the target allows is never heavier than
+// the target's rate. So a margin for all rain up to that rate covers it.
+pub proof fn commoner_is_never_heavier(site: Site, level: Size, target: Availability) {
+  require level < site.north_west.levels.size
+  require outage_rarity(target) is some(allowed) and site.north_west.levels[level] <= allowed
+
+  claim if site.rate(target) is some(rate) { site.interpolate(site.rates_at_level(level)) <= rate }
+
+  if site.rates_at_target(target) is some(wet) {
+    wetter_cells_give_more(site, site.rates_at_level(level), wet)
+  }
+}
+
+spec fn Site.rates_at_level(self, level: Size) -> Corners {
   require level < @north_west.levels.size
 
   Corners {

@@ -17,7 +17,6 @@ fn midway(west: Curve, east: Curve) -> Site {
 
 test "the rate is interpolated between cells and between levels" {
   site = midway(cell(1000, 10_000), cell(3000, 30_000))
-  expect site.rain() == cell(2000, 20_000)
   expect site.rate(9900) == 2000 and site.rate(9990) == 20_000
   expect site.rate(9950) == 7419  // 2000 + 18,000 * log10(2) is 7418.54.
   expect site.rate(9991) is none
