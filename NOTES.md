@@ -1,15 +1,5 @@
 # Notes
 
-## Open questions
-- **Which model turns rain into decibels?** SPEC.md names none. The program uses ITU-R P.838-3 for
-  the loss per kilometre, and the Simple Attenuation Model for the path, since that one works from a
-  whole exceedance curve. It isn't ITU-R P.618, which uses only the rate at 0.01%.
-- **What does the link look like?** SPEC.md gives only a place and a frequency. The program assumes
-  a station at sea level, circular polarization, and 30° of elevation unless it's told another.
-- **What about a target that the grid doesn't cover?** One that's stricter than the grid's rarest
-  percentage, as 100% always is, is a valid availability but gets no margin, since any figure could
-  be too small. One that's looser than the commonest percentage gets that percentage's margin.
-
 ## Rules that must always hold
 1. A station near the date line is interpolated between its true neighbours: one step east of the
    last column is the first column.
@@ -25,6 +15,12 @@
    percentages the grid lists.
 
 ## Other rules
+- The fade model is ITU-R P.838-3 for the loss per kilometre, and the Simple Attenuation Model for
+  the path. It isn't ITU-R P.618, which uses only the rate at 0.01%.
+- A link is at sea level, with circular polarization, and 30° of elevation unless it's given another.
+- A target that's stricter than the grid's rarest percentage, as 100% always is, is a valid
+  availability but gets no margin. One that's looser than the commonest percentage gets that
+  percentage's rate and margin.
 - An availability is never rounded, so 99.999% is refused. The % sign is optional, except above 0
   and up to 1, where the number could be a fraction.
 - Any finite longitude is accepted, and wraps. A place is rounded to a millionth of a degree.

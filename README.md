@@ -52,6 +52,8 @@ Model turn rain into a fade, at sea level with circular polarization. The margin
 of any rain from none up to the printed rate, rounded up to 0.01 dB. That's the rate's own fade,
 except on a low path, where 10 mm/h can fade more than heavier rain. NOTES.md has the finer points.
 
+**The fade model's constants haven't been checked against the publications.**
+
 ## What's proved
 - The rows and columns that are chosen for a place are the ones on either side of it, and the column
   east of the last is the first. Reading the place from text is only tested.
