@@ -63,7 +63,6 @@ pub proof fn stricter_never_needs_less(
   }
 
   stricter_is_never_lighter(site, loose, strict)
-  if site.rate(strict) is some(heavy) { deepest_is_at_peak_or_end(link, heavy) }
 }
 
 // Takes thousandths of a mm/h, and rounds up to hundredths of a dB.
