@@ -6,6 +6,9 @@ pub type Frequency = F64 where 1.0 <= it <= 1000.0
 // In degrees above the horizon. Any lower, and the path's length depends on the Earth's curve.
 pub type Elevation = F64 where 5.0 <= it <= 90.0
 
+// North or south, which the model treats alike.
+pub type DegreesFromEquator = F64 where 0.0 <= it <= 90.0
+
 // In mm/h. The model treats heavier rain as a storm.
 pub const heaviest_light_rain = 10
 
@@ -83,25 +86,34 @@ fn circular_law(frequency: Frequency) -> PowerLaw {
   }
 }
 
-// The path from a station at sea level. Its elevation is in radians.
-pub type Link { law: PowerLaw, elevation: F64, freezing_km: F64 }
-
-pub fn Link.new(degrees_from_equator: F64, frequency: Frequency, elevation: Elevation) -> Link {
-  // The model's line reaches the ground at 78 degrees, where rain would then cost nothing. So it's
-  // held level beyond 70.
-  freezing_km = 7.8 - 0.1 * degrees_from_equator.clamp(30.0, 70.0)
-  Link { law: circular_law(frequency), elevation: elevation.to_radians(), freezing_km }
+// The path from a station at sea level. The law is kept only because it's slow to work out, so
+// every Link is one that `Link.new` can make.
+pub type Link {
+  latitude: DegreesFromEquator,
+  frequency: Frequency,
+  elevation: Elevation,
+  law: PowerLaw,
 }
+  claim identical(@law, circular_law(@frequency))
+
+pub fn Link.new(latitude: DegreesFromEquator, frequency: Frequency, elevation: Elevation) -> Link {
+  Link { latitude, frequency, elevation, law: circular_law(frequency) }
+}
+
+// The model's line reaches the ground at 78 degrees, where rain would then cost nothing. So it's
+// held level beyond 70.
+fn Link.freezing_km(self) -> F64 { 7.8 - 0.1 * @latitude.clamp(30.0, 70.0) }
 
 // The Simple Attenuation Model (Stutzman and Dishman, 1982). Rain of up to 10 mm/h fills the path
 // below the freezing level. Heavier rain reaches higher, but thins out away from the station.
 pub fn Link.decibels(self, mm_per_hour: F64) -> F64 {
+  angle = @elevation.to_radians()
   per_km = @law.k * mm_per_hour.pow(@law.alpha)
   heaviness = mm_per_hour / F64(heaviest_light_rain)
-  if heaviness <= 1.0 { return per_km * @freezing_km / @elevation.sin() }
+  if heaviness <= 1.0 { return per_km * @freezing_km() / angle.sin() }
 
-  path_km = (@freezing_km + heaviness.log10()) / @elevation.sin()
-  thinning_per_km = @law.alpha * heaviness.ln() * @elevation.cos() / 22.0
+  path_km = (@freezing_km() + heaviness.log10()) / angle.sin()
+  thinning_per_km = @law.alpha * heaviness.ln() * angle.cos() / 22.0
 
   // Straight up, the thinning is tiny but not 0, as no float is exactly a right angle.
   per_km * -(-thinning_per_km * path_km).expm1() / thinning_per_km

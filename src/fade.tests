@@ -1,4 +1,4 @@
-import ./attenuation { Elevation, Frequency }
+import ./attenuation { DegreesFromEquator, Elevation, Frequency }
 
 test "the margin is the rain's fade, rounded up" {
   link = Link.new(0.0, 20.0, 30.0)
@@ -34,10 +34,8 @@ fn expect_deepest_fades(link: Link) {
   }
 }
 
-type Latitude = F64 where 0.0 <= it <= 90.0
-
 test "a margin is the deepest fade of all rain up to its rate" (
-  latitude: Latitude,
+  latitude: DegreesFromEquator,
   frequency: Frequency,
   elevation: Elevation,
 ) {
