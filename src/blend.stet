@@ -1,8 +1,11 @@
 // Linear interpolation in whole numbers, so that rounding can't spoil a bound or an order.
 must only panic explicitly
 
-// A rain rate or a fade, in the units of its last decimal place.
-pub type Amount = Int where 0 <= it <= 1_000_000_000
+// A rain rate, in thousandths of a mm/h.
+pub type Amount = Int where 0 <= it <= max_amount
+
+// It's about four times the heaviest minute of rain on record, so more is a code for "no data".
+pub const max_amount = 10_000_000
 
 // How far a point is along the way from one neighbour to the next.
 pub data Fraction { part: u32, whole: u32 } where part <= whole, whole > 0

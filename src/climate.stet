@@ -1,7 +1,7 @@
 // Fetches the cells around a place from a loaded grid, and refuses any that isn't a rain curve.
 import grants
 import system
-import ./blend { Amount }
+import ./blend { Amount, max_amount }
 import ./curve { Curve, Levels, Rarity, rarity_of }
 import ./globe { Place, surroundings }
 import ./grid_file { GridFile, GridFiles, Shape }
@@ -10,8 +10,7 @@ import ./site { Site }
 // A rain curve's amounts are the units of this, which is in mm/h.
 pub type Rate = Decimal(3)
 
-// It's about four times the heaviest minute of rain on record, so more is a code for "no data".
-const max_mm_per_hour = 10_000.0
+const max_mm_per_hour = F64(max_amount) / 1000.0
 
 pub type BadGrid =
   | unreadable(reason: Text)

@@ -26,6 +26,12 @@ test "a station near the date line is between the last column and the first" {
   expect climate.rates("0", each("179.999999", "180", "-180", "-179.999999")) == [10_000, 100_000]
 }
 
+test "a rate is read to the nearest thousandth, up to 10,000 mm/h" {
+  expect thousandths(0.0004) == 0 and thousandths(0.0006) == 1
+  expect thousandths(10_000.0) == 10_000_000
+  expect thousandths(10_000.0001) is none
+}
+
 test "percents that don't fall are refused" {
   expect open_climate("rising-percents.grid") fails BadGrid.bad_percents
 }

@@ -10,8 +10,8 @@ test "the margin is the rain's fade, rounded up" {
 
 test "a heavier storm that fades less doesn't lower the margin" {
   link = Link.new(0.0, 100.0, 5.0)
-  expect fade(link, 20_000) < fade(link, 10_000)
-  expect margin(link, 20_000) == fade(link, 10_000)
+  expect link.fade(20_000) < link.fade(10_000)
+  expect margin(link, 20_000) == link.fade(10_000)
 }
 
 test "the lightest and heaviest rain each need some margin, at any frequency" {
@@ -28,7 +28,7 @@ test "the lightest and heaviest rain each need some margin, at any frequency" {
 fn expect_deepest_fades(link: Link) {
   var rate = 0, deepest = 0
   while rate <= 10_000_000 {
-    deepest = max(deepest, fade(link, rate))
+    deepest = max(deepest, link.fade(rate))
     expect margin(link, rate) == deepest
     rate += if rate < 50_000 { 1 } else { 5000 }
   }

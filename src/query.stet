@@ -2,7 +2,7 @@
 import ./attenuation { Elevation, Frequency, Link }
 import ./availability { Availability }
 import ./climate { BadGrid, Climate, Rate }
-import ./fade { Decibels }
+import ./fade { Decibels, Model }
 import ./globe { Place }
 
 pub data Query { place: Place, frequency: Frequency, target: Availability, elevation: Elevation }
@@ -58,7 +58,7 @@ fn Query.link(self) -> Link {
 
 pub fn Query.answer(self, climate: Climate) -> Answer {
   // **Enough.** The margin covers the fade of the rate that's given with it.
-  claim if succeeds { fade.fade(@link(), result.rate.units) <= result.margin.units }
+  claim if succeeds { @link().fade(result.rate.units) <= result.margin.units }
 
   // **Same rain, same margin.** The grid has no say in it, except through that rate.
   claim if succeeds {
