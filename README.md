@@ -65,15 +65,16 @@ except on a low path, where 10 mm/h can fade more than heavier rain. NOTES.md ha
   every looser one. The rate is no lighter than the station's rain at each of the grid's percentages
   that's at least as common as the target's outage. The logarithm that places a percentage is only
   tested.
-- A margin covers the model's fade at the rate that's given with it, and is the fade of that rain or
-  of some lighter rain. The model itself, and rounding its fade up, are only tested.
-- A margin depends on nothing but that rate and the link: its frequency, elevation and latitude.
+- On the same link, a stricter target never gets a smaller margin, **whatever the fade model.**
+- A margin depends on nothing but the rate that's given with it and the link: its frequency,
+  elevation and latitude.
 - **Provided that the model's fade has no peak but the one at 10 mm/h,** a margin covers all lighter
-  rain too, and a stricter target never gets a smaller margin on the same link. That the model has
-  this shape is only tested, on random links and on the low paths where it dips.
+  rain, and its check below never fails. That the model has this shape is only tested, on random
+  links and on the low paths where it dips.
 
 **Checked as it runs:** the C module refuses a file with a negative or non-finite rate, and each rate
-is checked again as it arrives from C. One that failed there would stop the program.
+is checked again as it arrives from C. Each margin is checked to be the fade of its own rate, or of
+10 mm/h if that's lighter rain and fades more. A failure of either check would stop the program.
 
 **Only tested:** all of the C and its sandbox, the command line, the CSV and the printing. The tests
 compare the built program with a plain model on random grids, but not with measured fades.

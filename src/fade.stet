@@ -3,7 +3,7 @@ must only panic explicitly
 
 import ./attenuation { Link, heaviest_light_rain }
 import ./availability { Availability }
-import ./blend { Amount }
+import ./blend { Amount, max_amount }
 import ./site { Site, stricter_is_never_lighter }
 
 pub type Decibels = Decimal(2)
@@ -30,6 +30,9 @@ pub Link is Model {
 const peak_rate: Amount = heaviest_light_rain * 1000
 
 // The deepest fade of any rain from none up to this rate.
+//
+// Only trying every lighter rate could find that for any model. So the margin comes from a search
+// that keeps margins in order whatever the model, and is then checked against this rain's fade.
 pub fn margin<M: Model>(model: M, rate: Amount) -> Fade {
   // **Enough.** It covers this rain, and all that's lighter.
   claim model.fade(rate) <= result
@@ -42,11 +45,78 @@ pub fn margin<M: Model>(model: M, rate: Amount) -> Fade {
   // **No more than that.**
   claim any lighter in 0..=rate { model.fade(lighter) == result }
 
+  found = fade_in_order(model, rate, 0, max_amount)
+  if found != fade_at_peak_or_end(model, rate) { panic("the model's fade has only one peak") }
+  found
+}
+
+fn fade_at_peak_or_end<M: Model>(model: M, rate: Amount) -> Fade {
   max(model.fade(min(rate, peak_rate)), model.fade(rate))
 }
 
+// Bisects from `low` to `high` down to the rate. Each pivot's fade is a ceiling for the rain below
+// it, and a floor for the rain above. Any two rates part at some pivot, which keeps them in order.
+fn fade_in_order<M: Model>(model: M, rate: Amount, low: Amount, high: Amount) -> Fade {
+  proved require low <= rate <= high
+  decreases high - low
+
+  pivot = pivot_of(low, high)
+  fade = model.fade(pivot)
+  if rate < pivot { return min(fade, fade_in_order(model, rate, low, pivot - 1)) }
+  if rate > pivot {
+    return max(fade, fade_in_order(model, rate, pivot + 1, high))
+  }
+
+  fade
+}
+
+// The peak comes first, so that it's the floor for the dip, and the dip is no ceiling for it.
+fn pivot_of(low: Amount, high: Amount) -> Amount {
+  if low <= peak_rate <= high { peak_rate } else { (low + high) / 2 }
+}
+
+// **Stricter is never smaller,** for any model.
+pub proof fn stricter_never_needs_less<M: Model>(
+  model: M,
+  site: Site,
+  loose: Availability,
+  strict: Availability,
+) {
+  require loose <= strict
+
+  claim if site.rate(loose) is some(light) and site.rate(strict) is some(heavy) {
+    if margin(model, light) returns less and margin(model, heavy) returns more { less <= more }
+  }
+
+  stricter_is_never_lighter(site, loose, strict)
+  if site.rate(loose) is some(light) and site.rate(strict) is some(heavy) {
+    search_keeps_order(model, light, heavy, 0, max_amount)
+  }
+}
+
+proof fn search_keeps_order<M: Model>(
+  model: M,
+  light: Amount,
+  heavy: Amount,
+  low: Amount,
+  high: Amount,
+) {
+  require low <= light <= heavy <= high
+  decreases high - low
+
+  claim if fade_in_order(model, light, low, high) returns less
+      and fade_in_order(model, heavy, low, high) returns more {
+    less <= more
+  }
+
+  unfold fade_in_order
+  spec pivot = pivot_of(low, high)
+  if heavy < pivot { search_keeps_order(model, light, heavy, low, pivot - 1) }
+  if light > pivot { search_keeps_order(model, light, heavy, pivot + 1, high) }
+}
+
 // Up to this rate, the fade only falls after the peak, and while it's no deeper than there. The
-// prover can't follow the model's powers and logarithms, so the tests check this instead.
+// prover can't follow a Link's powers and logarithms, so the tests check this instead.
 pub spec fn has_one_peak<M: Model>(model: M, heaviest: Amount) -> Bool {
   every rate in 0..heaviest {
     model.fade(rate) <= model.fade(rate + 1)
@@ -64,19 +134,34 @@ proof fn deepest_is_at_peak_or_end<M: Model>(model: M, rate: Amount) {
   if rate > 0 { deepest_is_at_peak_or_end(model, rate - 1) }
 }
 
-// **Stricter is never smaller.**
-pub proof fn stricter_never_needs_less<M: Model>(
-  model: M,
-  site: Site,
-  loose: Availability,
-  strict: Availability,
-) {
-  require loose <= strict
-  require site.rate(strict) is some(heaviest) and has_one_peak(model, heaviest)
+// **No false alarm.** A model with one peak always passes the check in `margin`.
+pub proof fn one_peak_passes_the_check<M: Model>(model: M, rate: Amount) {
+  require has_one_peak(model, max_amount)
 
-  claim if site.rate(loose) is some(light) and site.rate(strict) is some(heavy) {
-    if margin(model, light) returns less and margin(model, heavy) returns more { less <= more }
+  claim if fade_in_order(model, rate, 0, max_amount) returns found {
+    found == fade_at_peak_or_end(model, rate)
   }
 
-  stricter_is_never_lighter(site, loose, strict)
+  unfold fade_in_order
+  if rate < peak_rate { one_side_is_exact(model, rate, 0, peak_rate - 1) }
+  if rate > peak_rate { one_side_is_exact(model, rate, peak_rate + 1, max_amount) }
+  deepest_is_at_peak_or_end(model, peak_rate)
+}
+
+// On either side of the peak, no pivot changes a fade, except within the dip.
+proof fn one_side_is_exact<M: Model>(model: M, rate: Amount, low: Amount, high: Amount) {
+  require has_one_peak(model, max_amount)
+  require low <= rate <= high, high < peak_rate or low > peak_rate
+  decreases high - low
+
+  claim if fade_in_order(model, rate, low, high) returns found {
+    fade_at_peak_or_end(model, rate)
+      == if rate < peak_rate { found } else { max(found, model.fade(peak_rate)) }
+  }
+
+  unfold fade_in_order
+  spec pivot = pivot_of(low, high)
+  deepest_is_at_peak_or_end(model, max(rate, pivot))
+  if rate < pivot { one_side_is_exact(model, rate, low, pivot - 1) }
+  if rate > pivot { one_side_is_exact(model, rate, pivot + 1, high) }
 }

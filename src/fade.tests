@@ -1,3 +1,5 @@
+import sim
+import tasks
 import ./attenuation { DegreesFromEquator, Elevation, Frequency }
 
 test "the margin is the rain's fade, rounded up" {
@@ -48,4 +50,32 @@ test "a margin is the deepest fade on the low paths where the model dips" {
   frequency: Frequency = each(1.0, 5.0, 30.0, 430.0, 1000.0)
   elevation = 5.0 + F64(each(0..=20)) / 20.0
   expect_deepest_fades(Link.new(0.0, frequency, elevation))
+}
+
+// A faulty model, whose fade is the rate itself except in a second dip.
+data SecondDip { from: Amount, to: Amount }
+
+SecondDip is Model {
+  fn fade(self, rate: Amount) -> Fade {
+    if @from <= rate <= @to { rate / 2 } else { rate }
+  }
+}
+
+test "the search keeps a faulty model's margins in order" (
+  model: SecondDip,
+  first: Amount,
+  second: Amount,
+) {
+  rates = [first, second, model.from, max(model.from - 1, 0), model.to].sorted()
+  expect rates.map(rate => fade_in_order(model, rate, 0, max_amount)).is_sorted()
+}
+
+test "a second peak stops the program, where margins would fall" {
+  model = SecondDip { from: 40_000, to: 60_000 }
+  expect margin(model, 15_000) == 15_000 and margin(model, 70_000) == 70_000
+
+  // The first would get less than its own fade. The second's fade is less than 30 mm/h gets.
+  sim.allow_panics(1)
+  rate = each(39_999, 40_000)
+  expect tasks.isolated(() => margin(model, rate)) fails tasks.StopReport { .. }
 }
