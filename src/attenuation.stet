@@ -86,18 +86,24 @@ fn circular_law(frequency: Frequency) -> PowerLaw {
   }
 }
 
-// The path from a station at sea level. The law is kept only because it's slow to work out, so
-// every Link is one that `Link.new` can make.
+// The path from a station at sea level. The last three fields are kept only because they're slow to
+// work out, so every Link is one that `Link.new` can make.
 pub type Link {
   latitude: DegreesFromEquator,
   frequency: Frequency,
   elevation: Elevation,
   law: PowerLaw,
+  sine: F64,
+  cosine: F64,
 }
   claim identical(@law, circular_law(@frequency))
+  claim identical(@sine, @elevation.to_radians().sin())
+  claim identical(@cosine, @elevation.to_radians().cos())
 
 pub fn Link.new(latitude: DegreesFromEquator, frequency: Frequency, elevation: Elevation) -> Link {
-  Link { latitude, frequency, elevation, law: circular_law(frequency) }
+  law = circular_law(frequency)
+  angle = elevation.to_radians()
+  Link { latitude, frequency, elevation, law, sine: angle.sin(), cosine: angle.cos() }
 }
 
 // The model's line reaches the ground at 78 degrees, where rain would then cost nothing. So it's
@@ -107,13 +113,12 @@ fn Link.freezing_km(self) -> F64 { 7.8 - 0.1 * @latitude.clamp(30.0, 70.0) }
 // The Simple Attenuation Model (Stutzman and Dishman, 1982). Rain of up to 10 mm/h fills the path
 // below the freezing level. Heavier rain reaches higher, but thins out away from the station.
 pub fn Link.decibels(self, mm_per_hour: F64) -> F64 {
-  angle = @elevation.to_radians()
   per_km = @law.k * mm_per_hour.pow(@law.alpha)
   heaviness = mm_per_hour / F64(heaviest_light_rain)
-  if heaviness <= 1.0 { return per_km * @freezing_km() / angle.sin() }
+  if heaviness <= 1.0 { return per_km * @freezing_km() / @sine }
 
-  path_km = (@freezing_km() + heaviness.log10()) / angle.sin()
-  thinning_per_km = @law.alpha * heaviness.ln() * angle.cos() / 22.0
+  path_km = (@freezing_km() + heaviness.log10()) / @sine
+  thinning_per_km = @law.alpha * heaviness.ln() * @cosine / 22.0
 
   // Straight up, the thinning is tiny but not 0, as no float is exactly a right angle.
   per_km * -(-thinning_per_km * path_km).expm1() / thinning_per_km
