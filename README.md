@@ -69,12 +69,13 @@ except on a low path, where 10 mm/h can fade more than heavier rain. NOTES.md ha
 - A margin depends on nothing but the rate that's given with it and the link: its frequency,
   elevation and latitude.
 - **Provided that the model's fade has no peak but the one at 10 mm/h,** a margin covers all lighter
-  rain, and its check below never fails. That the model has this shape is only tested, on random
+  rain, and its checks below never fail. That the model has this shape is only tested, on random
   links and on the low paths where it dips.
 
 **Checked as it runs:** the C module refuses a file with a negative or non-finite rate, and each rate
 is checked again as it arrives from C. Each margin is checked to be the fade of its own rate, or of
-10 mm/h if that's lighter rain and fades more. A failure of either check would stop the program.
+10 mm/h if that's lighter rain and fades more, and to cover the station's rain at each of the grid's
+percentages that's at least as common as the target's outage. A failed check would stop the program.
 
 **Only tested:** all of the C and its sandbox, the command line, the CSV and the printing. The tests
 compare the built program with a plain model on random grids, but not with measured fades.

@@ -4,7 +4,8 @@ must only panic explicitly
 import ./attenuation { Link, heaviest_light_rain }
 import ./availability { Availability }
 import ./blend { Amount, max_amount }
-import ./site { Site, stricter_is_never_lighter }
+import ./curve { outage_rarity }
+import ./site { Site, commoner_is_never_heavier, stricter_is_never_lighter }
 
 pub type Decibels = Decimal(2)
 
@@ -29,6 +30,45 @@ pub Link is Model {
 // narrower. It dips, and then climbs for good.
 const peak_rate: Amount = heaviest_light_rain * 1000
 
+// A target's rain rate at a station, and the margin for it.
+pub data Need { rate: Amount, margin: Fade }
+
+// Returns none if the grid doesn't reach the target.
+pub fn need_at<M: Model>(model: M, site: Site, target: Availability) -> Need? {
+  claim (result is none) == (site.rate(target) is none)
+  claim if result is some(need) {
+    site.rate(target) == need.rate and need.margin == margin(model, need.rate)
+  }
+
+  // **Enough.** It covers the rain of each percentage that's at least as common as the outage.
+  claim if result is some(need) {
+    outage_rarity(target) is some(allowed) and every level, rarity in site.north_west.levels {
+      if rarity <= allowed { model.fade(site.rain_at_level(level)) <= need.margin }
+    }
+  }
+
+  rate = try site.rate(target)
+  need = Need { rate, margin: margin(model, rate) }
+  if not covers_commoner_rain(model, site, target, need.margin) { has_second_peak() }
+  need
+}
+
+fn covers_commoner_rain<M: Model>(
+  model: M,
+  site: Site,
+  target: Availability,
+  margin_given: Fade,
+) -> Bool {
+  allowed = outage_rarity(target) else return false
+  for level, rarity in site.north_west.levels {
+    if rarity <= allowed and model.fade(site.rain_at_level(level)) > margin_given { return false }
+  }
+
+  true
+}
+
+fn has_second_peak() -> never { panic("the model's fade has only one peak") }
+
 // The deepest fade of any rain from none up to this rate.
 //
 // Only trying every lighter rate could find that for any model. So the margin comes from a search
@@ -46,7 +86,7 @@ pub fn margin<M: Model>(model: M, rate: Amount) -> Fade {
   claim any lighter in 0..=rate { model.fade(lighter) == result }
 
   found = fade_in_order(model, rate, 0, max_amount)
-  if found != fade_at_peak_or_end(model, rate) { panic("the model's fade has only one peak") }
+  if found != fade_at_peak_or_end(model, rate) { has_second_peak() }
   found
 }
 
@@ -86,6 +126,12 @@ pub proof fn stricter_never_needs_less<M: Model>(
 
   claim if site.rate(loose) is some(light) and site.rate(strict) is some(heavy) {
     if margin(model, light) returns less and margin(model, heavy) returns more { less <= more }
+  }
+
+  // The same of what a station is told. And if a target gets a margin, no looser one is refused.
+  claim if need_at(model, site, strict) returns some(more)
+      and need_at(model, site, loose) returns told {
+    told is some(less) and less.rate <= more.rate and less.margin <= more.margin
   }
 
   stricter_is_never_lighter(site, loose, strict)
@@ -146,6 +192,24 @@ pub proof fn one_peak_passes_the_check<M: Model>(model: M, rate: Amount) {
   if rate < peak_rate { one_side_is_exact(model, rate, 0, peak_rate - 1) }
   if rate > peak_rate { one_side_is_exact(model, rate, peak_rate + 1, max_amount) }
   deepest_is_at_peak_or_end(model, peak_rate)
+}
+
+// **No false alarm.** It always passes the check in `need_at` too.
+pub proof fn one_peak_covers_commoner_rain<M: Model>(model: M, site: Site, target: Availability) {
+  require has_one_peak(model, max_amount)
+
+  claim if site.rate(target) is some(rate) and margin(model, rate) returns found {
+    covers_commoner_rain(model, site, target, found)
+  }
+
+  if site.rate(target) is some(rate) and outage_rarity(target) is some(allowed) {
+    deepest_is_at_peak_or_end(model, rate)
+    prove every level, rarity in site.north_west.levels {
+      if rarity <= allowed { site.rain_at_level(level) <= rate }
+    } by {
+      if rarity <= allowed { commoner_is_never_heavier(site, level, target) }
+    }
+  }
 }
 
 // On either side of the peak, no pivot changes a fade, except within the dip.

@@ -1,6 +1,8 @@
 import sim
 import tasks
 import ./attenuation { DegreesFromEquator, Elevation, Frequency }
+import ./blend { Fraction }
+import ./curve { Curve }
 
 test "the margin is the rain's fade, rounded up" {
   link = Link.new(0.0, 20.0, 30.0)
@@ -78,4 +80,29 @@ test "a second peak stops the program, where margins would fall" {
   sim.allow_panics(1)
   rate = each(39_999, 40_000)
   expect tasks.isolated(() => margin(model, rate)) fails tasks.StopReport { .. }
+}
+
+// The same rain all around, at 1% and 0.1% of the year.
+fn even_site(common: Amount, rare: Amount) -> Site {
+  cell = Curve { levels: [2_000_000, 3_000_000], amounts: [common, rare] }
+  half = Fraction { part: 1, whole: 2 }
+  Site {
+    north_west: cell,
+    north_east: cell,
+    south_west: cell,
+    south_east: cell,
+    southward: half,
+    eastward: half,
+  }
+}
+
+test "a second peak stops the program, where it would leave commoner rain uncovered" {
+  // The search for 59 mm/h meets no pivot that fades more, so its margin alone raises no alarm.
+  model = SecondDip { from: 40_000, to: 60_000 }
+  expect margin(model, 59_000) == 29_500
+  expect need_at(model, even_site(29_500, 59_000), 9990) == Need { rate: 59_000, margin: 29_500 }
+
+  sim.allow_panics(1)
+  site = even_site(29_501, 59_000)
+  expect tasks.isolated(() => need_at(model, site, 9990)) fails tasks.StopReport { .. }
 }

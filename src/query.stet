@@ -66,6 +66,6 @@ pub fn Query.answer(self, climate: Climate) -> Answer {
   }
 
   site = climate.site(@place) catch e { fail NoMargin.bad_grid(e) }
-  rate = site.rate(@target) else fail NoMargin.too_strict(climate.rarest_percent)
-  Answer { rate: Rate.units(rate), margin: Decibels.units(fade.margin(@link(), rate)) }
+  need = fade.need_at(@link(), site, @target) else fail NoMargin.too_strict(climate.rarest_percent)
+  Answer { rate: Rate.units(need.rate), margin: Decibels.units(need.margin) }
 }

@@ -50,20 +50,27 @@ pub proof fn stricter_is_never_lighter(site: Site, loose: Availability, strict: 
   }
 }
 
+// The station's rain at one of the grid's percentages.
+pub fn Site.rain_at_level(self, level: Size) -> Amount {
+  require level < @north_west.levels.size
+
+  @interpolate(@rates_at_level(level))
+}
+
 // Rain that the grid lists as falling at least as often as the target allows is never heavier than
 // the target's rate. So a margin for all rain up to that rate covers it.
 pub proof fn commoner_is_never_heavier(site: Site, level: Size, target: Availability) {
   require level < site.north_west.levels.size
   require outage_rarity(target) is some(allowed) and site.north_west.levels[level] <= allowed
 
-  claim if site.rate(target) is some(rate) { site.interpolate(site.rates_at_level(level)) <= rate }
+  claim if site.rate(target) is some(rate) { site.rain_at_level(level) <= rate }
 
   if site.rates_at_target(target) is some(wet) {
     wetter_cells_give_more(site, site.rates_at_level(level), wet)
   }
 }
 
-spec fn Site.rates_at_level(self, level: Size) -> Corners {
+fn Site.rates_at_level(self, level: Size) -> Corners {
   require level < @north_west.levels.size
 
   Corners {
