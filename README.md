@@ -65,6 +65,8 @@ except on a low path, where 10 mm/h can fade more than heavier rain. NOTES.md ha
   every looser one. The rate is no lighter than the station's rain at each of the grid's percentages
   that's at least as common as the target's outage. The logarithm that places a percentage is only
   tested.
+- The answer that both commands print from has the rate for the query's own place and target, and
+  that rate's margin. It's refused only if a cell is, or if the grid doesn't reach the target.
 - On the same link, a stricter target never gets a smaller margin, **whatever the fade model.**
 - A margin depends on nothing but the rate that's given with it and the link: its frequency,
   elevation and latitude.

@@ -20,6 +20,13 @@ pub fn Query.parse(
   target: Str,
   elevation: Elevation,
 ) -> Query {
+  claim if succeeds {
+    result.place == Place.parse(latitude, longitude)
+      and result.target == availability.parse(target)
+      and frequency.to_float() == result.frequency
+      and result.elevation == elevation
+  }
+
   Query {
     place: Place.parse(latitude, longitude) catch e { fail BadQuery { message: e.message } },
     frequency: parse_frequency(frequency)
@@ -57,6 +64,21 @@ fn Query.link(self) -> Link {
 }
 
 pub fn Query.answer(self, climate: Climate) -> Answer {
+  // **The right place and target.** The rules about a Site and `need_at` hold of what's returned.
+  claim before Climate.site(_, place) { place == @place }
+  claim if succeeds {
+    any Climate.site returned site {
+      site.rate(@target) == result.rate.units
+        and fade.need_at(@link(), site, @target) is some(need)
+        and need.margin == result.margin.units
+    }
+  }
+
+  // It's refused only for a bad cell, or a target that the grid doesn't reach.
+  claim if fails {
+    Climate.site failed _ or any Climate.site returned site { site.rate(@target) is none }
+  }
+
   // **Enough.** The margin covers the fade of the rate that's given with it.
   claim if succeeds { @link().fade(result.rate.units) <= result.margin.units }
 
