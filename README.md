@@ -59,8 +59,10 @@ except on a low path, where 10 mm/h can fade more than heavier rain. NOTES.md ha
   east of the last is the first. Reading the place from text is only tested.
 - An availability that's accepted is exactly the number of basis points that was written, from 0 to
   10000. With its % sign, every such value is accepted.
-- An interpolated rate is within the range of the four cells' rates at the target. Fetching those
-  cells from C is only tested.
+- Each corner of a station's square holds the rates that C gave for that corner's row and column, to
+  the nearest 0.001 mm/h. That C gives what the file says is only tested.
+- An interpolated rate is within the range of the four cells' rates at the target. It's their
+  bilinear blend, with each cell weighed by how near it is, rounded up by less than 0.002 mm/h.
 - For the same station, a stricter target never gets lighter rain, and if it gets a rate, so does
   every looser one. The rate is no lighter than the station's rain at each of the grid's percentages
   that's at least as common as the target's outage. The logarithm that places a percentage is only

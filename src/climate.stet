@@ -45,6 +45,18 @@ pub fn Climate.open(folder: grants.Readable, name: Str) -> Climate {
 }
 
 pub fn Climate.site(self, place: Place) -> Site {
+  // **True neighbours.** Each corner is the grid's cell in that direction from the place.
+  claim if succeeds {
+    around = surroundings(@shape, place)
+    was_read(result.north_west, around.north_row, around.west_column)
+      and was_read(result.north_east, around.north_row, around.east_column)
+      and was_read(result.south_west, around.south_row, around.west_column)
+      and was_read(result.south_east, around.south_row, around.east_column)
+      and result.southward == around.southward
+      and result.eastward == around.eastward
+      and result.north_west.levels == @levels
+  }
+
   around = surroundings(@shape, place)
   Site {
     north_west: @cell(around.north_row, around.west_column),
@@ -56,9 +68,23 @@ pub fn Climate.site(self, place: Place) -> Site {
   }
 }
 
+// The C module was asked for this row and column, and gave the curve's rates.
+spec fn was_read(curve: Curve, row: Int, column: Int) -> Bool {
+  any GridFiles.rates(_, asked_row, asked_column) returned rates {
+    asked_row == row
+      and asked_column == column
+      and curve.amounts.size == rates.size
+      and every level, rate in rates { is_nearest(curve.amounts[level], rate) }
+  }
+}
+
+spec fn is_nearest(amount: Amount, mm_per_hour: F64) -> Bool {
+  (F64(amount) - mm_per_hour * 1000.0).abs() <= 0.500001
+}
+
 fn Climate.cell(self, row: Size, column: Size) -> Curve {
   proved require row < @shape.rows and column < @shape.columns
-  claim if succeeds { result.levels == @levels }
+  claim if succeeds { result.levels == @levels and was_read(result, row, column) }
 
   amounts =
     @file.rates(row, column).map(rate => thousandths(rate) else fail BadGrid.too_heavy(row, column))
@@ -69,6 +95,8 @@ fn Climate.cell(self, row: Size, column: Size) -> Curve {
 
 fn thousandths(rate: F64) -> Amount? {
   proved require rate.is_finite() and rate >= 0.0
+  claim (result is none) == (rate > 10_000.0)
+  claim if result is some(amount) { is_nearest(amount, rate) }
 
   if rate > max_mm_per_hour { return none }
   Amount.of(try (rate * 1000.0).round().to_int())

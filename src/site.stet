@@ -25,12 +25,34 @@ spec fn Corners.span(self, rate: Int) -> Bool {
     and (@north_west >= rate or @north_east >= rate or @south_west >= rate or @south_east >= rate)
 }
 
+// Each cell counts by the area between the station and the opposite corner. The rate is their
+// average, or less than two thousandths of a mm/h above it.
+spec fn Site.is_blend(self, cells: Corners, rate: Int) -> Bool {
+  from_west = Int(@eastward.part)
+  from_east = @eastward.whole - @eastward.part
+  from_north = Int(@southward.part)
+  from_south = @southward.whole - @southward.part
+  area = Int(@eastward.whole) * @southward.whole
+  total = cells.north_west * from_south * from_east
+    + cells.north_east * from_south * from_west
+    + cells.south_west * from_north * from_east
+    + cells.south_east * from_north * from_west
+  (rate - 2) * area < total <= rate * area
+}
+
 // The rate that's exceeded as often as the target allows, or none if the grid doesn't reach that
 // far. Blending the cells' curves before inverting would round differently, and could leave their
 // range.
 pub fn Site.rate(self, target: Availability) -> Amount? {
   claim (result is not none) == (@north_west.invert(target) is not none)
   claim if result is some(rate) { @rates_at_target(target) is some(cells) and cells.span(rate) }
+  claim if result is some(rate) {
+    @north_west.invert(target) is some(north_west)
+      and @north_east.invert(target) is some(north_east)
+      and @south_west.invert(target) is some(south_west)
+      and @south_east.invert(target) is some(south_east)
+      and @is_blend(Corners { north_west, north_east, south_west, south_east }, rate)
+  }
 
   @interpolate(try @rates_at_target(target))
 }
@@ -53,6 +75,16 @@ pub proof fn stricter_is_never_lighter(site: Site, loose: Availability, strict: 
 // The station's rain at one of the grid's percentages.
 pub fn Site.rain_at_level(self, level: Size) -> Amount {
   require level < @north_west.levels.size
+
+  claim @is_blend(
+    Corners {
+      north_west: @north_west.amounts[level],
+      north_east: @north_east.amounts[level],
+      south_west: @south_west.amounts[level],
+      south_east: @south_east.amounts[level],
+    },
+    result,
+  )
 
   @interpolate(@rates_at_level(level))
 }
@@ -92,10 +124,51 @@ fn Site.rates_at_target(self, target: Availability) -> Corners? {
 
 fn Site.interpolate(self, cells: Corners) -> Amount {
   claim cells.span(result)
+  claim @is_blend(cells, result)
 
   north = blend(cells.north_west, cells.north_east, @eastward)
   south = blend(cells.south_west, cells.south_east, @eastward)
-  blend(north, south, @southward)
+  rate = blend(north, south, @southward)
+  proof rounds_up_twice(
+    cells.north_west * (@eastward.whole - @eastward.part) + cells.north_east * @eastward.part,
+    cells.south_west * (@eastward.whole - @eastward.part) + cells.south_east * @eastward.part,
+    north,
+    south,
+    rate,
+    @eastward.whole,
+    @southward.whole - @southward.part,
+    @southward.part,
+  )
+  rate
+}
+
+// Each of the two rounds of blending adds less than one. The exact blends are scaled by `width`.
+proof fn rounds_up_twice(
+  exact_north: Int,
+  exact_south: Int,
+  north: Int,
+  south: Int,
+  rate: Int,
+  width: Int,
+  from_south: Int,
+  from_north: Int,
+) {
+  spec height = from_south + from_north
+
+  require width > 0, from_south >= 0, from_north >= 0, height > 0
+  require (north - 1) * width < exact_north <= north * width
+  require (south - 1) * width < exact_south <= south * width
+  require (rate - 1) * height < north * from_south + south * from_north <= rate * height
+
+  claim (rate - 2) * width * height
+    < exact_north * from_south + exact_south * from_north
+    <= rate * width * height
+
+  prove (north - 1) * width * from_south <= exact_north * from_south <= north * width * from_south
+  prove (south - 1) * width * from_north <= exact_south * from_north <= south * width * from_north
+  prove (rate - 1) * height * width
+    < (north * from_south + south * from_north) * width
+    <= rate * height * width
 }
 
 proof fn wetter_cells_give_more(site: Site, dry: Corners, wet: Corners) {
