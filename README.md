@@ -73,8 +73,8 @@ except on a low path, where 10 mm/h can fade more than heavier rain. NOTES.md ha
 - A margin depends on nothing but the rate that's given with it and the link: its frequency,
   elevation and latitude.
 - **Provided that the model's fade has no peak but the one at 10 mm/h,** a margin covers all lighter
-  rain, and its checks below never fail. That the model has this shape is only tested, on random
-  links and on the low paths where it dips.
+  rain, and its checks below never fail. That the model has this shape is only tested: at every
+  rate on 15 links, and in steps of 0.1% on 5,766 more.
 
 **Checked as it runs:** the C module refuses a file with a negative or non-finite rate, and each rate
 is checked again as it arrives from C. Each margin is checked to be the fade of its own rate, or of

@@ -28,7 +28,7 @@ test "the lightest and heaviest rain each need some margin, at any frequency" {
 }
 
 // Tries every thousandth of a mm/h up to 50, by when any dip is over, and then longer steps up to
-// the heaviest rain that a grid may hold. This is the check on `has_one_peak`.
+// the heaviest rain that a grid may hold. test/one_peak.stet looks at the model more closely.
 fn expect_deepest_fades(link: Link) {
   var rate = 0, deepest = 0
   while rate <= 10_000_000 {
