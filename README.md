@@ -82,4 +82,5 @@ is checked again as it arrives from C. Each margin is checked to be the fade of 
 percentages that's at least as common as the target's outage. A failed check would stop the program.
 
 **Only tested:** all of the C and its sandbox, the command line, the CSV and the printing. The tests
-compare the built program with a plain model on random grids, but not with measured fades.
+compare the built program with a plain model, on random grids, percentages, frequencies and
+elevations, but not with measured fades.
