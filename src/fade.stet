@@ -61,6 +61,13 @@ fn covers_commoner_rain<M: Model>(
 ) -> Bool {
   allowed = outage_rarity(target) else return false
   for level, rarity in site.north_west.levels {
+    // The prover can do without this, but takes far longer.
+    invariant every done in 0..level {
+      if site.north_west.levels[done] <= allowed {
+        model.fade(site.rain_at_level(done)) <= margin_given
+      }
+    }
+
     if rarity <= allowed and model.fade(site.rain_at_level(level)) > margin_given { return false }
   }
 
@@ -97,7 +104,7 @@ fn fade_at_peak_or_end<M: Model>(model: M, rate: Amount) -> Fade {
 // Bisects from `low` to `high` down to the rate. Each pivot's fade is a ceiling for the rain below
 // it, and a floor for the rain above. Any two rates part at some pivot, which keeps them in order.
 fn fade_in_order<M: Model>(model: M, rate: Amount, low: Amount, high: Amount) -> Fade {
-  proved require low <= rate <= high
+  require low <= rate <= high
   decreases high - low
 
   pivot = pivot_of(low, high)
@@ -112,6 +119,8 @@ fn fade_in_order<M: Model>(model: M, rate: Amount, low: Amount, high: Amount) ->
 
 // The peak comes first, so that it's the floor for the dip, and the dip is no ceiling for it.
 fn pivot_of(low: Amount, high: Amount) -> Amount {
+  claim if low <= high { low <= result <= high }
+
   if low <= peak_rate <= high { peak_rate } else { (low + high) / 2 }
 }
 

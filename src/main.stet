@@ -1,4 +1,6 @@
 // The command line. README.md has examples.
+must be proved
+
 import cli
 import grants
 import io

@@ -28,6 +28,7 @@ spec fn Corners.span(self, rate: Int) -> Bool {
 // Each cell counts by the area between the station and the opposite corner. The rate is their
 // average, or less than two thousandths of a mm/h above it.
 spec fn Site.is_blend(self, cells: Corners, rate: Int) -> Bool {
+  opaque
   from_west = Int(@eastward.part)
   from_east = @eastward.whole - @eastward.part
   from_north = Int(@southward.part)
