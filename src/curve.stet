@@ -55,7 +55,6 @@ fn Curve.amount_at(self, rarity: Rarity) -> Amount? {
     }
   }
 
-  proof every_pair_in_order(@amounts)
   proof every_pair_in_order(@levels)
   next = try @first_reaching(rarity)
 

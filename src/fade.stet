@@ -199,6 +199,8 @@ pub proof fn one_peak_passes_the_check<M: Model>(model: M, rate: Amount) {
 
   unfold fade_in_order
   if rate < peak_rate { one_side_is_exact(model, rate, 0, peak_rate - 1) }
+
+  // Above the peak, the first pivot's floor fills in the dip.
   if rate > peak_rate { one_side_is_exact(model, rate, peak_rate + 1, max_amount) }
   deepest_is_at_peak_or_end(model, peak_rate)
 }
@@ -212,6 +214,7 @@ pub proof fn one_peak_covers_commoner_rain<M: Model>(model: M, site: Site, targe
   }
 
   if site.rate(target) is some(rate) and outage_rarity(target) is some(allowed) {
+    // The margin covers all rain up to the rate, and commoner rain is no heavier than that.
     deepest_is_at_peak_or_end(model, rate)
     prove every level, rarity in site.north_west.levels {
       if rarity <= allowed { site.rain_at_level(level) <= rate }

@@ -166,10 +166,9 @@ proof fn rounds_up_twice(
     <= rate * width * height
 
   prove (north - 1) * width * from_south <= exact_north * from_south <= north * width * from_south
+
+  // The same goes for the south.
   prove (south - 1) * width * from_north <= exact_south * from_north <= south * width * from_north
-  prove (rate - 1) * height * width
-    < (north * from_south + south * from_north) * width
-    <= rate * height * width
 }
 
 proof fn wetter_cells_give_more(site: Site, dry: Corners, wet: Corners) {
