@@ -59,28 +59,35 @@ except on a low path, where 10 mm/h can fade more than heavier rain. NOTES.md ha
   east of the last is the first. Reading the place from text is only tested.
 - An availability that's accepted is exactly the number of basis points that was written, from 0 to
   10000. With its % sign, every such value is accepted.
-- Each corner of a station's square holds the rates that C gave for that corner's row and column, to
-  the nearest 0.001 mm/h. That C gives what the file says is only tested.
+- Each of a station's four cells has the rates that C gave for that row and column, to the nearest
+  0.001 mm/h. That C gives what the file says, and the same each time, is only tested.
 - An interpolated rate is within the range of the four cells' rates at the target. It's their
   bilinear blend, with each cell weighed by how near it is, rounded up by less than 0.002 mm/h.
 - For the same station, a stricter target never gets lighter rain, and if it gets a rate, so does
   every looser one. The rate is no lighter than the station's rain at each of the grid's percentages
-  that's at least as common as the target's outage. The logarithm that places a percentage is only
-  tested.
-- The answer that both commands print from has the rate for the query's own place and target, and
-  that rate's margin. It's refused only if a cell is, or if the grid doesn't reach the target.
-- On the same link, a stricter target never gets a smaller margin, **whatever the fade model.**
+  that's at least as common as the target's outage. The logarithm that places a percentage, and
+  where a cell's rate lies between two of them, are only tested.
+- For the same station and link, a stricter target never gets a smaller margin, **whatever the fade
+  model.** A faulty model could fail a check below and give no margin, but never two out of order.
 - A margin depends on nothing but the rate that's given with it and the link: its frequency,
   elevation and latitude.
-- **Provided that the model's fade has no peak but the one at 10 mm/h,** a margin covers all lighter
-  rain, and its checks below never fail. That the model has this shape is only tested: at every
-  rate on 15 links, and in steps of 0.1% on 5,766 more.
+- The answer that both commands print from has the rate for the query's own place and target, and
+  that rate's margin, so all of this holds of it. It's refused only if one of its cells is, or if
+  the grid doesn't reach the target. Making the link from the query is only tested.
+- **Provided that the model's fade has no peak but the one at 10 mm/h,** a margin covers all rain
+  that's lighter than its rate, and the checks on margins below never fail. That the model has this
+  shape is only tested: at every rate on 15 links, and in steps of 0.1% on over 5,000.
 
-**Checked as it runs:** the C module refuses a file with a negative or non-finite rate, and each rate
-is checked again as it arrives from C. Each margin is checked to be the fade of its own rate, or of
-10 mm/h if that's lighter rain and fades more, and to cover the station's rain at each of the grid's
-percentages that's at least as common as the target's outage. A failed check would stop the program.
+## What's checked as it runs
+The C module refuses a file with a negative or non-finite rate. These are checked on every call, and
+a failure would stop the program. No margin can be given without passing them, whatever the model.
+- Each rate is finite and not negative as it arrives from C.
+- A margin is the fade of the rate that's given with it, or of 10 mm/h if that's lighter rain and
+  fades more.
+- A margin covers the fade of the station's rain at each of the grid's percentages that's at least
+  as common as the target's outage.
 
-**Only tested:** all of the C and its sandbox, the command line, the CSV and the printing. The tests
-compare the built program with a plain model, on random grids, percentages, frequencies and
-elevations, but not with measured fades.
+## What's only tested
+The fade model itself and rounding its fade up, all of the C and its sandbox, the command line, the
+CSV and the printing. The tests compare the built program with a plain model, on random grids,
+percentages, frequencies and elevations, but not with measured fades.
