@@ -75,6 +75,29 @@ test "a batch has a row for each station, which may have its own elevation" with
   })
 }
 
+test "spaces around a cell are ignored, whether or not it's quoted" with scenarios {
+  before = each("", " ", " \t")
+  after = each("", " ", "\t ")
+  quote = each("", "\"")
+  byte_order_mark = each("", "\u{feff}")
+  rows = ["{header},elevation", "Dish,0,180,20,99%,90", "Usual,0,180,20,99%,"].map(row => {
+    row.split(',').map(cell => "{before}{quote}{cell}{quote}{after}").join(",")
+  })
+
+  with_tool(() => {
+    expect run_batch("", "{byte_order_mark}{rows.join("\r\n")}")
+      == CommandResult { stdout: "{report_header}\nDish,10.000,4.72\nUsual,10.000,9.44\n" }
+  })
+}
+
+test "a name with a comma in it may follow a comma and a space" with scenarios {
+  input = "latitude, longitude, name, ghz, availability\n0, 180, \"Dish, east\", 20, 99%\n"
+  with_tool(() => {
+    expect run_batch("", input)
+      == CommandResult { stdout: "{report_header}\n\"Dish, east\",10.000,9.44\n" }
+  })
+}
+
 test "a refused station doesn't stop the others" with scenarios {
   input = "{header},elevation\nA,0,0,20,101%,\nB,0,0,20,100%,\nC,0,0,20,99%,2\nD,0,180,20,99%,\n"
   stderr = """
