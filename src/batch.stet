@@ -31,7 +31,9 @@ fn check_header(names: [Text]) {
 pub data Report { table: Text, problems: List<LogLine> }
 
 pub fn report(climate: Climate, input: Str, usual_elevation: Elevation) -> Report {
-  var rows = csv.named_reader(input, ','), problems = List<LogLine>()
+  // `trim_cells` drops the spaces around a bare cell, but the reader refuses those outside quotes.
+  strict_csv = csv.repair(input, ',', csv.Leniency { trim_around_quotes: true })
+  var rows = csv.named_reader(strict_csv, ','), problems = List<LogLine>()
   rows.rename_columns(name => name.trim().lower_ascii())
   check_header(rows.names)
 
