@@ -39,7 +39,7 @@ damaged "${head}1\n" 'line 4: this cell has too few rates'
 damaged "${head}1 10 100\n" 'line 4: this cell has too many rates'
 damaged "${head}1,5 10\n" 'line 4: expected a number'
 damaged "${head}1 1\\0000\n" 'line 4: this is not a text file'
-for rate in -0.0001 -inf NaN 1e999 1e39; do
+for rate in -0.0001 -1e-999 -inf NaN 1e999 1e39; do
   damaged "${head}1 $rate\n" 'line 4: a rate is negative or not finite'
 done
 for percents in '1 1' '101 1' '1 0' '1 nan'; do
