@@ -25,12 +25,13 @@
   and up to 1, where the number could be a fraction.
 - Any finite longitude is accepted, and wraps. A place is rounded to a millionth of a degree.
 - The frequency is from 1 to 1000 GHz, and the elevation from 5° to 90°, which is what the model covers.
-- A grid's rates are rounded to the nearest 0.001 mm/h. After that, rates round up to 0.001 mm/h,
-  and margins up to 0.01 dB.
+- A grid's rates are kept as 32-bit floats, which are rounded to the nearest 0.001 mm/h. So a rate
+  with up to three decimals is exact, and a longer one that's very near halfway may go either way.
+  After that, rates round up to 0.001 mm/h, and margins up to 0.01 dB.
 - A percentage's base-10 logarithm is rounded to a millionth. Two of a grid's percentages that round
   alike refuse the file.
 - One negative or non-finite rate refuses the whole file. A rate too large for a 32-bit float counts
-  as not finite.
+  as not finite, and -0 counts as 0.
 - A cell whose rates fall as the rain gets rarer, or that has one above 10,000 mm/h (a code for "no
   data"), refuses only the stations that have it among their four. Messages count rows and columns
   from 1.

@@ -117,12 +117,17 @@ static int read_count(reader *in, const char *word, int least, int *count,
     return 1;
 }
 
+/* Call has_more first, so that the number's sign is the next character. */
 static int read_number(reader *in, double *value)
 {
     char *end;
 
+    errno = 0;
     *value = strtod(in->at, &end);
     if (end == in->at || !ends_word(end)) return refuse(in, "expected a number");
+
+    /* A negative number that underflows must not pass for zero. */
+    if (errno == ERANGE && *value == 0 && *in->at == '-') *value = -DBL_MIN;
     in->at = end;
     return 1;
 }
