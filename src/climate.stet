@@ -57,6 +57,15 @@ pub fn Climate.site(self, place: Place) -> Site {
       and result.north_west.levels == @levels
   }
 
+  // A station is refused only for a fault in one of its own four cells.
+  claim if fails {
+    around = surroundings(@shape, place)
+    was_faulty(around.north_row, around.west_column)
+      or was_faulty(around.north_row, around.east_column)
+      or was_faulty(around.south_row, around.west_column)
+      or was_faulty(around.south_row, around.east_column)
+  }
+
   around = surroundings(@shape, place)
   Site {
     north_west: @cell(around.north_row, around.west_column),
@@ -78,6 +87,15 @@ spec fn was_read(curve: Curve, row: Int, column: Int) -> Bool {
   }
 }
 
+// The C module gave this row and column a rate that's too heavy, or lower than the one before.
+spec fn was_faulty(row: Int, column: Int) -> Bool {
+  any GridFiles.rates(_, asked_row, asked_column) returned rates {
+    asked_row == row
+      and asked_column == column
+      and any level, rate in rates { rate > 10_000.0 or (level > 0 and rate < rates[level - 1]) }
+  }
+}
+
 spec fn is_nearest(amount: Amount, mm_per_hour: F64) -> Bool {
   (F64(amount) - mm_per_hour * 1000.0).abs() <= 0.500001
 }
@@ -85,11 +103,21 @@ spec fn is_nearest(amount: Amount, mm_per_hour: F64) -> Bool {
 fn Climate.cell(self, row: Size, column: Size) -> Curve {
   proved require row < @shape.rows and column < @shape.columns
   claim if succeeds { result.levels == @levels and was_read(result, row, column) }
+  claim if fails { was_faulty(row, column) }
 
-  amounts =
-    @file.rates(row, column).map(rate => thousandths(rate) else fail BadGrid.too_heavy(row, column))
+  rates = @file.rates(row, column)
+  amounts = rates.map(rate => thousandths(rate) else fail BadGrid.too_heavy(row, column))
   if amounts.size != @levels.size { panic("the C module gives one rate for each percentage") }
-  if not amounts.is_sorted() { fail BadGrid.out_of_order(row, column) }
+  if not amounts.is_sorted() {
+    prove every level in 1..rates.size {
+      if rates[level - 1] <= rates[level] { amounts[level - 1] <= amounts[level] }
+    } by {
+      rounding_keeps_order(rates[level - 1], rates[level])
+    }
+
+    fail BadGrid.out_of_order(row, column)
+  }
+
   Curve { levels: @levels, amounts }
 }
 
@@ -100,4 +128,17 @@ fn thousandths(rate: F64) -> Amount? {
 
   if rate > max_mm_per_hour { return none }
   Amount.of(try (rate * 1000.0).round().to_int())
+}
+
+proof fn rounding_keeps_order(light: F64, heavy: F64) {
+  require light.is_finite() and light >= 0.0, heavy.is_finite() and heavy >= 0.0
+
+  claim if light <= heavy and thousandths(heavy) is some(more) {
+    thousandths(light) is some(less) and less <= more
+  }
+
+  if light <= heavy <= 10_000.0 {
+    prove light * 1000.0 <= heavy * 1000.0
+    prove (light * 1000.0).round() <= (heavy * 1000.0).round()
+  }
 }
