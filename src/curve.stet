@@ -37,12 +37,28 @@ pub data Curve { levels: Levels, amounts: List<Amount> }
 pub fn Curve.invert(self, target: Availability) -> Amount? {
   claim (result is not none)
     == (outage_rarity(target) is some(rarity) and rarity <= @levels[@levels.size - 1])
+  claim if result is some(amount) {
+    outage_rarity(target) is some(rarity) and @passes_through(rarity, amount)
+  }
 
   @amount_at(try outage_rarity(target))
 }
 
+// The curve is level up to its first point, and then straight from each point to the next. The
+// amount is on it, or less than one above.
+spec fn Curve.passes_through(self, rarity: Rarity, amount: Int) -> Bool {
+  if rarity <= @levels[0] { return amount == @amounts[0] }
+  any i in 1..@levels.size {
+    @levels[i - 1] < rarity <= @levels[i]
+      and (amount - 1) * (@levels[i] - @levels[i - 1])
+        < @amounts[i - 1] * (@levels[i] - rarity) + @amounts[i] * (rarity - @levels[i - 1])
+        <= amount * (@levels[i] - @levels[i - 1])
+  }
+}
+
 fn Curve.amount_at(self, rarity: Rarity) -> Amount? {
   claim (result is not none) == (rarity <= @levels[@levels.size - 1])
+  claim if result is some(amount) { @passes_through(rarity, amount) }
   claim if result is some(amount) {
     every i, level in @levels {
       if level <= rarity { @amounts[i] <= amount }

@@ -23,11 +23,12 @@ test "a target that's stricter than the curve gives nothing" {
   expect curve_of([(1.0, 2000), (0.05, 9000)]).invert(9996) is none
 }
 
-test "every target is reached by a curve that ends at its outage" {
+test "a curve that ends at a target's outage reaches that target, and no stricter one" {
   for target in 0..10_000 {
     outage = 10_000 - target
     percent = "{outage / 100}.{(outage % 100).zero_pad(2)}".to_float() else panic("that's a number")
-    expect curve_of([(percent, 7)]).invert(target) == 7
+    curve = curve_of([(percent, 7)])
+    expect curve.invert(target) == 7 and curve.invert(target + 1) is none
   }
 }
 
