@@ -35,6 +35,17 @@ pub BadGrid is Shown {
 pub type Climate { file: GridFile, shape: Shape, levels: Levels, pub readonly rarest_percent: F64 }
 
 pub fn Climate.open(folder: grants.Readable, name: Str) -> Climate {
+  claim if succeeds {
+    any GridFiles.shape returned shape { result.shape == shape }
+  }
+
+  claim if succeeds {
+    any GridFiles.percents returned percents {
+      result.levels.size == percents.size
+        and every level, percent in percents { rarity_of(percent) == result.levels[level] }
+    }
+  }
+
   file = GridFile.open(folder, name) catch e { fail BadGrid.unreadable(e.message) }
   percents = file.percents()
   rarities: List<Rarity> =
