@@ -89,9 +89,9 @@ fn circular_law(frequency: Frequency) -> PowerLaw {
 // The path from a station at sea level. The last three fields are kept only because they're slow to
 // work out, so every Link is one that `Link.new` can make.
 pub type Link {
-  latitude: DegreesFromEquator,
-  frequency: Frequency,
-  elevation: Elevation,
+  pub readonly latitude: DegreesFromEquator,
+  pub readonly frequency: Frequency,
+  pub readonly elevation: Elevation,
   law: PowerLaw,
   sine: F64,
   cosine: F64,

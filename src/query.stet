@@ -60,6 +60,9 @@ pub NoMargin is Shown {
 }
 
 fn Query.link(self) -> Link {
+  claim result.frequency == @frequency and result.elevation == @elevation
+  claim result.latitude == F64(@place.latitude.abs()) / 1e6
+
   Link.new(@place.degrees_from_equator(), @frequency, @elevation)
 }
 
