@@ -7,6 +7,9 @@ pub const whole_year = 10_000
 
 type Percent = Decimal(2)
 
+// A Percent's units are basis points, which the claims below take for granted.
+claim Percent.units(10_000) == 100
+
 pub table BadAvailability | message: LogLine {
   not_basis_points        | "the availability must be a percentage with at most two decimals, such as 99.95%"
   out_of_range            | "the availability must be from 0% to 100%"

@@ -18,6 +18,14 @@ pub table BadPlace | message: LogLine {
 
 // North and east are positive. Longitudes wrap, so 190 is -170.
 pub fn Place.parse(latitude: Str, longitude: Str) -> Place {
+  claim succeeds
+    == (latitude.to_float() is some(north)
+      and -90.0 <= north <= 90.0
+      and longitude.to_float() is not none)
+  claim if succeeds {
+    latitude.to_float() is some(north) and (F64(result.latitude) - north * 1e6).abs() <= 0.500001
+  }
+
   north = latitude.to_float() else fail BadPlace.latitude
   if north.abs() > 90.0 { fail BadPlace.latitude }
   east = longitude.to_float() else fail BadPlace.longitude
@@ -54,7 +62,7 @@ pub fn surroundings(shape: Shape, place: Place) -> Surroundings {
   claim result.south_row == result.north_row + 1 and result.south_row < shape.rows
 
   // Going that far from the north-west cell leads exactly to the place.
-  claim result.eastward.whole == full_turn and result.southward.whole == half_turn
+  claim result.eastward.whole == 360 * degree and result.southward.whole == 180 * degree
   claim result.west_column * full_turn + result.eastward.part
     == (place.longitude + 180 * degree) * shape.columns
   claim result.north_row * half_turn + result.southward.part

@@ -28,6 +28,14 @@ test "longitudes wrap" {
   expect Place.parse("0", each("360", "-0", "-1e-30", "-0.0000001")).longitude == 0
 }
 
+type Turns = Int where -1000 <= it <= 1000
+
+test "a place is read exactly, however many turns its longitude has" (place: Place, turns: Turns) {
+  north = F64(place.latitude) / 1e6
+  east = F64(place.longitude + turns * 360_000_000) / 1e6
+  expect Place.parse(north.to_fixed(6), east.to_fixed(6)) == place
+}
+
 test "a place that isn't on Earth is refused" {
   expect Place.parse(each("90.0000001", "-91", "1e300", "nan", "", "51N"), "0") fails :latitude
   expect Place.parse("0", each("nan", "inf", "1e999", "", "3W")) fails :longitude

@@ -27,6 +27,10 @@ pub fn Query.parse(
       and result.elevation == elevation
   }
 
+  claim if Place.parse(latitude, longitude) returns _ and availability.parse(target) returns _ {
+    succeeds == (frequency.to_float() is some(ghz) and 1.0 <= ghz <= 1000.0)
+  }
+
   Query {
     place: Place.parse(latitude, longitude) catch e { fail BadQuery { message: e.message } },
     frequency: parse_frequency(frequency)
