@@ -120,6 +120,7 @@ fn Climate.cell(self, row: Size, column: Size) -> Curve {
   amounts = rates.map(rate => thousandths(rate) else fail BadGrid.too_heavy(row, column))
   if amounts.size != @levels.size { panic("the C module gives one rate for each percentage") }
   if not amounts.is_sorted() {
+    // Rounding can't have put them out of order, so the fault is in C's rates.
     prove every level in 1..rates.size {
       if rates[level - 1] <= rates[level] { amounts[level - 1] <= amounts[level] }
     } by {
@@ -148,8 +149,5 @@ proof fn rounding_keeps_order(light: F64, heavy: F64) {
     thousandths(light) is some(less) and less <= more
   }
 
-  if light <= heavy <= 10_000.0 {
-    prove light * 1000.0 <= heavy * 1000.0
-    prove (light * 1000.0).round() <= (heavy * 1000.0).round()
-  }
+  if light <= heavy <= 10_000.0 { prove (light * 1000.0).round() <= (heavy * 1000.0).round() }
 }

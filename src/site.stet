@@ -165,6 +165,7 @@ proof fn rounds_up_twice(
     < exact_north * from_south + exact_south * from_north
     <= rate * width * height
 
+  // The north's bounds still hold once they're weighed.
   prove (north - 1) * width * from_south <= exact_north * from_south <= north * width * from_south
 
   // The same goes for the south.
