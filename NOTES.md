@@ -1,5 +1,16 @@
 # Notes
 
+## Open questions
+- **Is this the fade model that you want, and can someone check it against the publications?** The
+  spec names none. Its constants, in src/attenuation.stet, and the values that the tests expect of
+  them were written without the papers to hand. The usual alternative is ITU-R P.618.
+- **Do your grids mark "no data" with a number such as 999.9 or 9999?** Only a rate above 10,000 mm/h
+  is taken for one. A smaller code counts as rain, so a station a hundredth of the way to a 9999
+  gets about 100 mm/h too much, with no warning. The alternative is a lower limit, or a list of codes.
+- **Will a batch's output be opened in a spreadsheet, with names that others wrote?** Names are copied
+  unchanged, so one that starts with = would run as a formula. The alternative is to put a ' before
+  such names, which programs that read the output would then see.
+
 ## Rules that must always hold
 1. A station near the date line is interpolated between its true neighbours: one step east of the
    last column is the first column.
@@ -40,3 +51,6 @@
   there up to the poles, where the model would have rain cost nothing.
 - A batch's column names may be in any order and case, and spaces around cells are ignored. An
   unknown column or a malformed row refuses the whole batch. An empty elevation means `--elevation`.
+  Empty lines are skipped, but a line of only spaces is a malformed row.
+- If the output can't be written, `batch` exits with 1. `station` exits with 101, or with 141 if it's
+  a closed pipe.

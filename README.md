@@ -56,24 +56,30 @@ except on a low path, where 10 mm/h can fade more than heavier rain. NOTES.md ha
 
 ## What's proved
 - The rows and columns that are chosen for a place are the ones on either side of it, and the column
-  east of the last is the first. Reading the place from text is only tested.
+  east of the last is the first. Its latitude is the one that was written, to the nearest millionth
+  of a degree. That its longitude is too, less whole turns, is only tested.
 - An availability that's accepted is exactly the number of basis points that was written, from 0 to
-  10000. With its % sign, every such value is accepted.
-- Each of a station's four cells has the rates that C gave for that row and column, to the nearest
-  0.001 mm/h. That C gives what the file says, and the same each time, is only tested.
+  10000. With its % sign, every such value is accepted, along with any place on Earth and any
+  frequency from 1 to 1000 GHz.
+- A grid has the size and percentages that C gave, and each of a station's four cells has the rates
+  that C gave for that row and column, to the nearest 0.001 mm/h. That C gives what the file says,
+  and the same each time, is only tested.
+- A cell's rate at a target is on the straight line between the percentages on either side, rounded
+  up by less than 0.001 mm/h, or is its first rate if the target is looser than them all. The
+  logarithm that places a percentage or a target along that line is only tested.
 - An interpolated rate is within the range of the four cells' rates at the target. It's their
   bilinear blend, with each cell weighed by how near it is, rounded up by less than 0.002 mm/h.
 - For the same station, a stricter target never gets lighter rain, and if it gets a rate, so does
   every looser one. The rate is no lighter than the station's rain at each of the grid's percentages
-  that's at least as common as the target's outage. The logarithm that places a percentage, and
-  where a cell's rate lies between two of them, are only tested.
+  that's at least as common as the target's outage, going by that logarithm.
 - For the same station and link, a stricter target never gets a smaller margin, **whatever the fade
   model.** A faulty model could fail a check below and give no margin, but never two out of order.
 - A margin depends on nothing but the rate that's given with it and the link: its frequency,
   elevation and latitude.
 - The answer that both commands print from has the rate for the query's own place and target, and
-  that rate's margin, so all of this holds of it. It's refused only if one of its cells is, or if
-  the grid doesn't reach the target. Making the link from the query is only tested.
+  that rate's margin on the query's own link, so all of this holds of it. It's refused only if the
+  grid doesn't reach the target, or if one of its four cells has a rate that's above 10,000 mm/h or
+  lower than the one before.
 - **Provided that the model's fade has no peak but the one at 10 mm/h,** a margin covers all rain
   that's lighter than its rate, and the checks on margins below never fail. That the model has this
   shape is only tested: at every rate on 15 links, and in steps of 0.1% on over 5,000.
