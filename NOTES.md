@@ -3,7 +3,7 @@
 ## Open questions
 - **Is this the fade model that you want, and can someone check it against the publications?** The
   spec names none. Its constants, in src/attenuation.stet, and the values that the tests expect of
-  them were written without the papers to hand. The usual alternative is ITU-R P.618.
+  them have not been compared with the papers. The usual alternative is ITU-R P.618.
 - **Do your grids mark "no data" with a number such as 999.9 or 9999?** Only a rate above 10,000 mm/h
   is taken for one. A smaller code counts as rain, so a station a hundredth of the way to a 9999
   gets about 100 mm/h too much, with no warning. The alternative is a lower limit, or a list of codes.
