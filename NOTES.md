@@ -1,15 +1,7 @@
 # Notes
 
 ## Open questions
-- **Is this the fade model that you want, and can someone check it against the publications?** The
-  spec names none. Its constants, in src/attenuation.stet, and the values that the tests expect of
-  them have not been compared with the papers. The usual alternative is ITU-R P.618.
-- **Do your grids mark "no data" with a number such as 999.9 or 9999?** Only a rate above 10,000 mm/h
-  is taken for one. A smaller code counts as rain, so a station a hundredth of the way to a 9999
-  gets about 100 mm/h too much, with no warning. The alternative is a lower limit, or a list of codes.
-- **Will a batch's output be opened in a spreadsheet, with names that others wrote?** Names are copied
-  unchanged, so one that starts with = would run as a formula. The alternative is to put a ' before
-  such names, which programs that read the output would then see.
+None.
 
 ## Rules that must always hold
 1. A station near the date line is interpolated between its true neighbours: one step east of the
@@ -24,6 +16,11 @@
 7. My margin covers the fade of the rain rate printed beside it, and of all lighter rain.
 8. The same rain rate, on the same link at the same latitude, gets the same margin, whichever
    percentages the grid lists.
+9. The availability that I'm told is the best that my margin buys: `station` asks no more than my
+   margin for it, and for every stricter target asks more or gives no margin.
+10. More margin never buys me less availability.
+11. Where an audit gives a spare, it's zero or more exactly when the row shows an availability bought
+    that reaches my target.
 
 ## Other rules
 - The fade model is ITU-R P.838-3 for the loss per kilometre, and the Simple Attenuation Model for
@@ -34,6 +31,11 @@
   percentage's rate and margin.
 - An availability is never rounded, so 99.999% is refused. The % sign is optional, except above 0
   and up to 1, where the number could be a fraction.
+- A margin that I hold is checked as it's written, before any decimals are dropped, so -0.001 and
+  100000.001 are refused, and -0 is 0. Like an availability, it may have a sign, and an exponent of
+  up to three digits. The spare is worked out after the decimals are dropped.
+- The least margin that buys anything is the one for the grid's commonest percentage, since nothing
+  is known about commoner rain.
 - Any finite longitude is accepted, and wraps. A place is rounded to a millionth of a degree.
 - The frequency is from 1 to 1000 GHz, and the elevation from 5° to 90°, which is what the model covers.
 - A grid's rates are kept as 32-bit floats, which are rounded to the nearest 0.001 mm/h. So a rate
@@ -52,5 +54,8 @@
 - A batch's column names may be in any order and case, and spaces around cells are ignored. An
   unknown column or a malformed row refuses the whole batch. An empty elevation means `--elevation`.
   Empty lines are skipped, but a line of only spaces is a malformed row.
-- If the output can't be written, `batch` exits with 1. `station` exits with 101, or with 141 if it's
-  a closed pipe.
+- In an audit, an empty availability is a bad value, as an empty margin is. A row gets one line on
+  standard error for its first bad value or grid cell, or else one for each half that's empty.
+- A batch's names are copied unchanged, even one that a spreadsheet would run as a formula.
+- If the output can't be written, `batch` exits with 1. `station` and `availability` exit with 101,
+  or with 141 if it's a closed pipe.

@@ -45,6 +45,9 @@ Rows are evenly spaced from the north pole to the south pole, and include both. 
 spaced eastward from 180° W, which isn't repeated as 180° E. Each cell's line has the rate in mm/h
 that's exceeded for each of the `percents` of the year, from the commonest to the rarest.
 
+Only a rate above 10,000 mm/h means "no data", and a station with such a cell among its four is
+refused. **Codes such as 999.9 and 9999 count as rain, so replace them first.**
+
 ## How the margin is worked out
 Each of the four cells around the station is read at the target, linearly in the logarithm of the
 percentage, and the rain rate is a bilinear blend of those. ITU-R P.838-3 and the Simple Attenuation
