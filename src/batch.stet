@@ -2,10 +2,10 @@
 import csv
 import ./attenuation { Elevation }
 import ./climate { Climate }
-import ./query { Answer, BadQuery, Query }
+import ./query { Answer, BadQuery, Query, Station }
 
 // The cells stay as text, so that a bad one spoils only its own row.
-data Station {
+data Row {
   name: Text,
   latitude: Text,
   longitude: Text,
@@ -14,7 +14,7 @@ data Station {
   elevation: Text?,
 }
 
-Station is csv.Csv
+Row is csv.Csv
 
 // Any other column is refused, since a misspelled `elevation` would quietly give the wrong margin.
 fn check_header(names: [Text]) {
@@ -40,21 +40,20 @@ pub fn report(climate: Climate, input: Str, usual_elevation: Elevation) -> Repor
   var output = csv.Writer.for_programs(',', line_ending: :lf)
   output.write_row(["name", "rain_mm_per_hour", "margin_db"])
   while rows.next() {
-    station =
-      rows.decode<Station>(csv.RecordOptions { allow_missing: ["elevation"], trim_cells: true })
-    answer = station.answer(climate, usual_elevation) catch e {
+    row = rows.decode<Row>(csv.RecordOptions { allow_missing: ["elevation"], trim_cells: true })
+    answer = row.answer(climate, usual_elevation) catch e {
       problems.push("line {rows.line}: {e}")
-      output.write_row([station.name, "", ""])
+      output.write_row([row.name, "", ""])
       continue
     }
 
-    output.write_row([station.name, answer.rate.text(), answer.margin.text()])
+    output.write_row([row.name, answer.rate.text(), answer.margin.text()])
   }
 
   Report { table: output.take_text(), problems }
 }
 
-fn Station.answer(self, climate: Climate, usual_elevation: Elevation) -> Answer {
+fn Row.answer(self, climate: Climate, usual_elevation: Elevation) -> Answer {
   elevation = if @elevation is some(text) { query.parse_elevation(text) } else { usual_elevation }
-  Query.parse(@latitude, @longitude, @ghz, @availability, elevation).answer(climate)
+  Query.parse(Station.parse(@latitude, @longitude, @ghz, elevation), @availability).answer(climate)
 }

@@ -9,7 +9,7 @@ import ./attenuation { Elevation }
 import ./availability
 import ./batch
 import ./climate { Climate }
-import ./query { Query }
+import ./query { Query, Station }
 
 // Says how much margin a satellite ground station needs against rain.
 data Options {
@@ -32,10 +32,14 @@ Options is cli.Cli {
   command as "COMMAND"
 }
 
+fn print_link(station: Station) {
+  Console.print("link: {station.frequency} GHz at {station.elevation} degrees of elevation")
+}
+
 fn report_station(climate: Climate, query: Query) -> u8 {
   answer = query.answer(climate) catch e { return io.report(1, "rainfade: {e}") }
   Console.print("availability: {availability.format(query.target)}")
-  Console.print("link: {query.frequency} GHz at {query.elevation} degrees of elevation")
+  print_link(query.station)
   Console.print("rain rate: {answer.rate} mm/h")
   Console.print("fade margin: {answer.margin} dB")
   0
@@ -58,7 +62,10 @@ fn run(options: Options) -> u8 {
   folder = grants.readable(options.grids.path())
   match options.command {
     :station(latitude, longitude, ghz, target) => {
-      query = Query.parse(latitude, longitude, ghz, target, options.elevation) catch e {
+      query = Query.parse(
+        Station.parse(latitude, longitude, ghz, options.elevation),
+        target,
+      ) catch e {
         return io.report(2, "rainfade: {e}")
       }
 

@@ -5,7 +5,9 @@ import ./climate { BadGrid, Climate, Rate }
 import ./fade { Decibels, Model }
 import ./globe { Place }
 
-pub data Query { place: Place, frequency: Frequency, target: Availability, elevation: Elevation }
+pub data Station { place: Place, frequency: Frequency, elevation: Elevation }
+
+pub data Query { station: Station, target: Availability }
 
 pub data BadQuery { message: LogLine }
 
@@ -13,30 +15,40 @@ pub BadQuery is Shown {
   fn text(self) -> LogLine { @message }
 }
 
-pub fn Query.parse(
+pub fn Station.parse(
   latitude: Str,
   longitude: Str,
   frequency: Str,
-  target: Str,
   elevation: Elevation,
-) -> Query {
+) -> Station {
   claim if succeeds {
     result.place == Place.parse(latitude, longitude)
-      and result.target == availability.parse(target)
       and frequency.to_float() == result.frequency
       and result.elevation == elevation
   }
 
-  claim if Place.parse(latitude, longitude) returns _ and availability.parse(target) returns _ {
+  claim if Place.parse(latitude, longitude) returns _ {
     succeeds == (frequency.to_float() is some(ghz) and 1.0 <= ghz <= 1000.0)
   }
 
-  Query {
+  Station {
     place: Place.parse(latitude, longitude) catch e { fail BadQuery { message: e.message } },
     frequency: parse_frequency(frequency)
       else fail BadQuery { message: "the frequency must be a number of GHz from 1 to 1000" },
-    target: availability.parse(target) catch e { fail BadQuery { message: e.message } },
     elevation,
+  }
+}
+
+pub fn Query.parse(station: Station, target: Str) -> Query {
+  claim if succeeds {
+    identical(result.station, station) and result.target == availability.parse(target)
+  }
+
+  claim if availability.parse(target) returns _ { succeeds }
+
+  Query {
+    station,
+    target: availability.parse(target) catch e { fail BadQuery { message: e.message } },
   }
 }
 
@@ -63,7 +75,7 @@ pub NoMargin is Shown {
   }
 }
 
-fn Query.link(self) -> Link {
+fn Station.link(self) -> Link {
   claim result.frequency == @frequency and result.elevation == @elevation
   claim result.latitude == F64(@place.latitude.abs()) / 1e6
 
@@ -72,11 +84,11 @@ fn Query.link(self) -> Link {
 
 pub fn Query.answer(self, climate: Climate) -> Answer {
   // **The right place and target.** The rules about a Site and `need_at` hold of what's returned.
-  claim before Climate.site(_, place) { place == @place }
+  claim before Climate.site(_, place) { place == @station.place }
   claim if succeeds {
     any Climate.site returned site {
       site.rate(@target) == result.rate.units
-        and fade.need_at(@link(), site, @target) is some(need)
+        and fade.need_at(@station.link(), site, @target) is some(need)
         and need.margin == result.margin.units
     }
   }
@@ -87,14 +99,17 @@ pub fn Query.answer(self, climate: Climate) -> Answer {
   }
 
   // **Enough.** The margin covers the fade of the rate that's given with it.
-  claim if succeeds { @link().fade(result.rate.units) <= result.margin.units }
+  claim if succeeds {
+    @station.link().fade(result.rate.units) <= result.margin.units
+  }
 
   // **Same rain, same margin.** The grid has no say in it, except through that rate.
   claim if succeeds {
-    result.margin.units == fade.margin(@link(), result.rate.units)
+    result.margin.units == fade.margin(@station.link(), result.rate.units)
   }
 
-  site = climate.site(@place) catch e { fail NoMargin.bad_grid(e) }
-  need = fade.need_at(@link(), site, @target) else fail NoMargin.too_strict(climate.rarest_percent)
+  site = climate.site(@station.place) catch e { fail NoMargin.bad_grid(e) }
+  need = fade.need_at(@station.link(), site, @target)
+    else fail NoMargin.too_strict(climate.rarest_percent)
   Answer { rate: Rate.units(need.rate), margin: Decibels.units(need.margin) }
 }
