@@ -34,4 +34,11 @@ pub fn parse(text: Str) -> Availability {
   target
 }
 
+const minutes_a_year = 1461 * 24 * 60 / 4  // Four years have 1,461 days.
+
+// The rest of the year, rounded up.
+pub fn outage_minutes(uptime: Availability) -> Int {
+  ((whole_year - uptime) * minutes_a_year).ceil_div(whole_year)
+}
+
 pub fn format(target: Availability) -> Text { "{Percent.units(target)}%" }

@@ -27,3 +27,9 @@ expect parse("18446744073709551617%") fails :not_basis_points
 test "a bare number that could be a fraction is refused" {
   expect parse(each("0.99", "1", "0.01")) fails :may_be_fraction
 }
+
+test "an outage is the rest of 365.25 days, rounded up to a minute" {
+  expect outage_minutes(0) == 525_960 and outage_minutes(10_000) == 0
+  expect outage_minutes(9750) == 13_149  // This one is exact.
+  expect outage_minutes(9993) == 369     // It's 368.172.
+}

@@ -9,9 +9,10 @@ import ./attenuation { Elevation }
 import ./availability
 import ./batch
 import ./climate { Climate }
+import ./held { Held }
 import ./query { Query, Station }
 
-// Says how much margin a satellite ground station needs against rain.
+// Says how much margin a satellite ground station needs against rain, or what a margin buys.
 data Options {
   grids: cli.File,              // the folder that holds the climate grids
   grid: Text,                   // which of its files to load
@@ -22,6 +23,8 @@ data Options {
 type Command =
   // report one station's margin
   | station(latitude: Text, longitude: Text, ghz: Text, availability: Text)
+  // report the availability that one station's margin, in dB, buys
+  | availability(latitude: Text, longitude: Text, ghz: Text, margin: Text)
   // report on each station in the CSV on standard input
   | batch
 
@@ -42,6 +45,22 @@ fn report_station(climate: Climate, query: Query) -> u8 {
   print_link(query.station)
   Console.print("rain rate: {answer.rate} mm/h")
   Console.print("fade margin: {answer.margin} dB")
+  0
+}
+
+fn report_availability(climate: Climate, station: Station, margin: Held) -> u8 {
+  purchase = station.buy(climate, margin) catch e { return io.report(1, "rainfade: {e}") }
+  bought = match purchase {
+    :bought(bought) => bought
+    :too_small(problem) => return io.report(1, "rainfade: {problem}")
+  }
+
+  (at_least, at_most) = if bought.is_at_least { ("at least ", "at most ") } else { ("", "") }
+  minutes = availability.outage_minutes(bought.availability)
+  Console.print("margin held: {held.format(margin)} dB")
+  print_link(station)
+  Console.print("availability: {at_least}{availability.format(bought.availability)}")
+  Console.print("outage: {at_most}{minutes} minutes a year")
   0
 }
 
@@ -70,6 +89,14 @@ fn run(options: Options) -> u8 {
       }
 
       report_station(Climate.open(folder, options.grid), query)
+    }
+    :availability(latitude, longitude, ghz, decibels) => {
+      station = Station.parse(latitude, longitude, ghz, options.elevation) catch e {
+        return io.report(2, "rainfade: {e}")
+      }
+
+      margin = held.parse(decibels) catch e { return io.report(2, "rainfade: {e}") }
+      report_availability(Climate.open(folder, options.grid), station, margin)
     }
     :batch => report_batch(Climate.open(folder, options.grid), options.elevation)
   }

@@ -217,3 +217,68 @@ test "a target looser than the grid gets a margin, and a stricter one doesn't" w
     expect batch_on_grid("even.grid", rows) == CommandResult { exit_code: 1, stdout, stderr }
   })
 }
+
+test "the availability that a margin buys is reported" with scenarios {
+  stdout = """
+    margin held: 21.86 dB
+    link: 20 GHz at 30 degrees of elevation
+    availability: 99.84%
+    outage: 842 minutes a year
+
+    """
+
+  with_tool(() => {
+    expect on_grid("pacific.grid", "availability -18.14 178.44 20 21.8699")
+      == CommandResult { stdout }
+  })
+}
+
+test "where the grid reaches no stricter target, the figures are bounds" with scenarios {
+  stdout = """
+    margin held: 40.00 dB
+    link: 12 GHz at 45 degrees of elevation
+    availability: at least 99.97%
+    outage: at most 158 minutes a year
+
+    """
+
+  with_tool(() => {
+    expect on_grid("short.grid", "--elevation 45 availability 0 0 12 40")
+      == CommandResult { stdout }
+  })
+}
+
+const too_small = "the margin buys no availability here, as that takes at least 4.68 dB"
+const bad_margin = "the margin must be a number of dB from 0 to 100000, with no unit"
+
+test "a margin that buys nothing exits with 1, and is told the least that would" with scenarios {
+  with_tool(() => {
+    expect on_grid("pacific.grid", "availability -18.14 178.44 20 4.67") == refused(1, too_small)
+  })
+}
+
+test "a bad margin exits with 2, before the grid is opened" with scenarios {
+  grid = each("even.grid", "nan.grid")
+  margin = each("-0.001", "100000.001", "20dB")
+  with_tool(() => {
+    expect on_grid(grid, "availability 0 0 20 {margin}") == refused(2, bad_margin)
+  })
+}
+
+test "a bad place, link, grid or cell is refused alike by both commands" with scenarios {
+  (grid, options, station, exit_code) = each(
+    ("small.grid", "", "91 0 20", 2),
+    ("small.grid", "", "0 east 20", 2),
+    ("small.grid", "", "0 0 12000", 2),
+    ("small.grid", "--elevation 4 ", "0 0 20", 2),
+    ("nan.grid", "", "0 0 20", 1),
+    ("missing.grid", "", "0 0 20", 1),
+    ("bad-poles.grid", "", "-80 0 20", 1),
+    ("bad-poles.grid", "", "80 0 20", 1),
+  )
+  with_tool(() => {
+    outcome = on_grid(grid, "{options}availability {station} 20")
+    expect outcome == on_grid(grid, "{options}station {station} 99%")
+    expect outcome.exit_code == exit_code and outcome.stdout == ""
+  })
+}

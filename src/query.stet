@@ -4,6 +4,8 @@ import ./availability { Availability }
 import ./climate { BadGrid, Climate, Rate }
 import ./fade { Decibels, Model }
 import ./globe { Place }
+import ./held { Held }
+import ./purchase { Purchase }
 
 pub data Station { place: Place, frequency: Frequency, elevation: Elevation }
 
@@ -112,4 +114,8 @@ pub fn Query.answer(self, climate: Climate) -> Answer {
   need = fade.need_at(@station.link(), site, @target)
     else fail NoMargin.too_strict(climate.rarest_percent)
   Answer { rate: Rate.units(need.rate), margin: Decibels.units(need.margin) }
+}
+
+pub fn Station.buy(self, climate: Climate, margin: Held) -> Purchase {
+  purchase.best(@link(), climate.site(@place), margin)
 }
