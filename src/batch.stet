@@ -1,7 +1,10 @@
 // Answers a CSV list of stations from one loaded grid.
 import csv
 import ./attenuation { Elevation }
+import ./availability
 import ./climate { Climate }
+import ./held
+import ./purchase { Purchase }
 import ./query { Answer, BadQuery, Query, Station }
 
 // The cells stay as text, so that a bad one spoils only its own row.
@@ -10,24 +13,40 @@ data Row {
   latitude: Text,
   longitude: Text,
   ghz: Text,
-  availability: Text,
+  availability: Text = "",
+  margin: Text = "",
   elevation: Text?,
 }
 
 Row is csv.Csv
 
+// What a batch asks about, which its columns decide.
+type Layout = targets | margins
+
 // Any other column is refused, since a misspelled `elevation` would quietly give the wrong margin.
-fn check_header(names: [Text]) {
+fn Layout.of_header(names: [Text]) -> Layout {
   columns = names.filter(name => name != "elevation").sorted()
-  if columns != ["availability", "ghz", "latitude", "longitude", "name"] {
-    fail BadQuery {
-      message: "the columns must be name, latitude, longitude, ghz, availability and optionally elevation",
+  match columns {
+    ["availability", "ghz", "latitude", "longitude", "name"] => :targets
+    ["ghz", "latitude", "longitude", "margin", "name"] => :margins
+    else => fail BadQuery {
+      message: "the columns must be name, latitude, longitude, ghz, availability or margin, and optionally elevation",
     }
   }
 }
 
-// `table` has a row for each station, in order. One that was refused has no figures there, and has
-// a line in `problems`.
+const answer_headings: List<Text> = ["rain_mm_per_hour", "margin_db"]
+const purchase_headings: List<Text> = ["availability_bought", "at_least", "outage_minutes"]
+
+fn Layout.headings(self) -> List<Text> {
+  match self {
+    :targets => answer_headings
+    :margins => purchase_headings
+  }
+}
+
+// `table` has a row for each station, in order. Wherever a figure is empty, `problems` has a line
+// that says why.
 pub data Report { table: Text, problems: List<LogLine> }
 
 pub fn report(climate: Climate, input: Str, usual_elevation: Elevation) -> Report {
@@ -35,25 +54,57 @@ pub fn report(climate: Climate, input: Str, usual_elevation: Elevation) -> Repor
   strict_csv = csv.repair(input, ',', csv.Leniency { trim_around_quotes: true })
   var rows = csv.named_reader(strict_csv, ','), problems = List<LogLine>()
   rows.rename_columns(name => name.trim().lower_ascii())
-  check_header(rows.names)
+  layout = Layout.of_header(rows.names)
+  options = csv.RecordOptions {
+    allow_missing: ["availability", "margin", "elevation"],
+    trim_cells: true,
+  }
 
   var output = csv.Writer.for_programs(',', line_ending: :lf)
-  output.write_row(["name", "rain_mm_per_hour", "margin_db"])
+  output.write_row(["name"] + layout.headings())
   while rows.next() {
-    row = rows.decode<Row>(csv.RecordOptions { allow_missing: ["elevation"], trim_cells: true })
-    answer = row.answer(climate, usual_elevation) catch e {
-      problems.push("line {rows.line}: {e}")
-      output.write_row([row.name, "", ""])
-      continue
+    row = rows.decode<Row>(options)
+    figures = row.figures(layout, climate, usual_elevation) catch e {
+      Figures.refused(layout.headings(), "{e}")
     }
 
-    output.write_row([row.name, answer.rate.text(), answer.margin.text()])
+    output.write_row([row.name] + figures.cells)
+    for problem in figures.problems { problems.push("line {rows.line}: {problem}") }
   }
 
   Report { table: output.take_text(), problems }
 }
 
-fn Row.answer(self, climate: Climate, usual_elevation: Elevation) -> Answer {
+// Cells of a row's output, and the reasons for any that are empty.
+data Figures { cells: List<Text>, problems: List<LogLine> = [] }
+
+fn Figures.refused(headings: [Text], problem: LogLine) -> Figures {
+  Figures { cells: List.filled(headings.size, Text("")), problems: [problem] }
+}
+
+fn Figures.of_answer(answer: Answer) -> Figures {
+  Figures { cells: [answer.rate.text(), answer.margin.text()] }
+}
+
+fn Figures.of_purchase(purchase: Purchase) -> Figures {
+  match purchase {
+    :bought(bought) => Figures {
+      cells: [
+        availability.format(bought.availability),
+        if bought.is_at_least { "yes" } else { "no" },
+        "{availability.outage_minutes(bought.availability)}",
+      ],
+    }
+    :too_small(problem) => Figures.refused(purchase_headings, problem.text())
+  }
+}
+
+// A failure leaves all of the row's figures empty.
+fn Row.figures(self, layout: Layout, climate: Climate, usual_elevation: Elevation) -> Figures {
   elevation = if @elevation is some(text) { query.parse_elevation(text) } else { usual_elevation }
-  Query.parse(Station.parse(@latitude, @longitude, @ghz, elevation), @availability).answer(climate)
+  station = Station.parse(@latitude, @longitude, @ghz, elevation)
+  match layout {
+    :targets => Figures.of_answer(Query.parse(station, @availability).answer(climate))
+    :margins => Figures.of_purchase(station.buy(climate, held.parse(@margin)))
+  }
 }

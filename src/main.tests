@@ -118,6 +118,8 @@ test "input that isn't a table of stations exits with 2, and reports on none" wi
     "{header}\nA,0,180,20,99%\nB,0,180,20\n",
     "name,latitude,longitude,ghz\nA,0,180,20\n",
     "{header},elevaton\nA,0,180,20,99%,10\n",
+    "name,latitude,longitude,ghz,margin,margin\nA,0,180,20,9,10\n",
+    "name,latitude,longitude,margin\nA,0,180,9\n",
     "A,0,180,20,99%\n",
     "",
   )
@@ -280,5 +282,77 @@ test "a bad place, link, grid or cell is refused alike by both commands" with sc
     outcome = on_grid(grid, "{options}availability {station} 20")
     expect outcome == on_grid(grid, "{options}station {station} 99%")
     expect outcome.exit_code == exit_code and outcome.stdout == ""
+  })
+}
+
+fn batch_of(options: Str, lines: [Str]) -> CommandResult {
+  run_command("--grids testdata/grids {options} batch", input: "{lines.join("\n")}\n")
+}
+
+const margins_header = "name,availability_bought,at_least,outage_minutes"
+
+test "a batch of margins gets the strictest availability that each buys" with scenarios {
+  lines = [
+    "name,latitude,longitude,ghz,margin",
+    "under,0,0,30,110.299",
+    "level,0,0,30,110.3",
+    "ample,0,0,30,100000",
+  ]
+  stdout = """
+    {margins_header}
+    under,99.49%,no,2683
+    level,99.91%,no,474
+    ample,99.99%,yes,53
+
+    """
+
+  with_tool(() => {
+    expect batch_of("--grid even.grid --elevation 5", lines) == CommandResult { stdout }
+  })
+}
+
+test "a margin that's bad or too small empties only its own row" with scenarios {
+  lines = [
+    "name,latitude,longitude,ghz,margin,elevation",
+    "Suva,-18.14,178.44,20,21.87,",
+    "least,-18.14,178.44,20,4.68,",
+    "dry,90,0,20,0,",
+    "steep,-18.14,178.44,20,21.87,70",
+    "thin,-18.14,178.44,20,4.67,",
+    "blank,-18.14,178.44,20,,",
+    "huge,-18.14,178.44,20,100001,",
+  ]
+  stdout = """
+    {margins_header}
+    Suva,99.85%,no,789
+    least,99.00%,no,5260
+    dry,99.99%,yes,53
+    steep,99.93%,no,369
+    thin,,,
+    blank,,,
+    huge,,,
+
+    """
+
+  stderr = """
+    rainfade: line 6: {too_small}
+    rainfade: line 7: {bad_margin}
+    rainfade: line 8: {bad_margin}
+
+    """
+
+  with_tool(() => {
+    expect batch_of("--grid pacific.grid", lines) == CommandResult { exit_code: 1, stdout, stderr }
+  })
+}
+
+test "a margin's column may be anywhere and in any case, and a name is copied unchanged"
+    with scenarios {
+  lines = ["Margin , GHz, name, latitude, longitude", " 21.87 , 20, =A1, -18.14, 178.44"]
+  with_tool(() => {
+    expect batch_of("--grid pacific.grid", lines)
+      == CommandResult { stdout: "{margins_header}\n=A1,99.85%,no,789\n" }
+    expect batch_of("--grid pacific.grid", lines[..1])
+      == CommandResult { stdout: "{margins_header}\n" }
   })
 }
