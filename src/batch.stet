@@ -5,7 +5,7 @@ import ./availability
 import ./climate { Climate }
 import ./held
 import ./purchase { Purchase }
-import ./query { Answer, BadQuery, Query, Station }
+import ./query { Answer, Audit, BadQuery, NoMargin, Query, Station }
 
 // The cells stay as text, so that a bad one spoils only its own row.
 data Row {
@@ -21,7 +21,7 @@ data Row {
 Row is csv.Csv
 
 // What a batch asks about, which its columns decide.
-type Layout = targets | margins
+type Layout = targets | margins | audit
 
 // Any other column is refused, since a misspelled `elevation` would quietly give the wrong margin.
 fn Layout.of_header(names: [Text]) -> Layout {
@@ -29,8 +29,9 @@ fn Layout.of_header(names: [Text]) -> Layout {
   match columns {
     ["availability", "ghz", "latitude", "longitude", "name"] => :targets
     ["ghz", "latitude", "longitude", "margin", "name"] => :margins
+    ["availability", "ghz", "latitude", "longitude", "margin", "name"] => :audit
     else => fail BadQuery {
-      message: "the columns must be name, latitude, longitude, ghz, availability or margin, and optionally elevation",
+      message: "the columns must be name, latitude, longitude, ghz, availability or margin or both, and optionally elevation",
     }
   }
 }
@@ -42,6 +43,7 @@ fn Layout.headings(self) -> List<Text> {
   match self {
     :targets => answer_headings
     :margins => purchase_headings
+    :audit => answer_headings + purchase_headings + ["spare_db"]
   }
 }
 
@@ -99,6 +101,20 @@ fn Figures.of_purchase(purchase: Purchase) -> Figures {
   }
 }
 
+// Each half stands alone, so one may be empty while the other isn't.
+fn Figures.of_audit(audit: Audit, climate: Climate) -> Figures {
+  needed = match audit.answer {
+    some(answer) => Figures.of_answer(answer)
+    none => Figures.refused(answer_headings, NoMargin.too_strict(climate.rarest_percent).text())
+  }
+
+  bought = Figures.of_purchase(audit.purchase)
+  Figures {
+    cells: needed.cells + bought.cells + [audit.spare?.text() else ""],
+    problems: needed.problems + bought.problems,
+  }
+}
+
 // A failure leaves all of the row's figures empty.
 fn Row.figures(self, layout: Layout, climate: Climate, usual_elevation: Elevation) -> Figures {
   elevation = if @elevation is some(text) { query.parse_elevation(text) } else { usual_elevation }
@@ -106,5 +122,9 @@ fn Row.figures(self, layout: Layout, climate: Climate, usual_elevation: Elevatio
   match layout {
     :targets => Figures.of_answer(Query.parse(station, @availability).answer(climate))
     :margins => Figures.of_purchase(station.buy(climate, held.parse(@margin)))
+    :audit => {
+      audit = Query.parse(station, @availability).audit(climate, held.parse(@margin))
+      Figures.of_audit(audit, climate)
+    }
   }
 }

@@ -2,7 +2,7 @@
 import ./attenuation { Elevation, Frequency, Link }
 import ./availability { Availability }
 import ./climate { BadGrid, Climate, Rate }
-import ./fade { Decibels, Model }
+import ./fade { Decibels, Model, Need }
 import ./globe { Place }
 import ./held { Held }
 import ./purchase { Purchase }
@@ -66,6 +66,10 @@ pub fn parse_elevation(text: Str) -> Elevation {
 
 pub data Answer { rate: Rate, margin: Decibels }
 
+fn Answer.of(need: Need) -> Answer {
+  Answer { rate: Rate.units(need.rate), margin: Decibels.units(need.margin) }
+}
+
 pub type NoMargin = bad_grid(BadGrid) | too_strict(rarest_percent: F64)
 
 pub NoMargin is Shown {
@@ -113,9 +117,24 @@ pub fn Query.answer(self, climate: Climate) -> Answer {
   site = climate.site(@station.place) catch e { fail NoMargin.bad_grid(e) }
   need = fade.need_at(@station.link(), site, @target)
     else fail NoMargin.too_strict(climate.rarest_percent)
-  Answer { rate: Rate.units(need.rate), margin: Decibels.units(need.margin) }
+  Answer.of(need)
 }
 
 pub fn Station.buy(self, climate: Climate, margin: Held) -> Purchase {
   purchase.best(@link(), climate.site(@place), margin)
+}
+
+// There's no answer and no spare if the grid doesn't reach the target.
+pub data Audit { answer: Answer?, purchase: Purchase, spare: Decibels? }
+
+// Compares the margin that's held with the one that the target needs.
+pub fn Query.audit(self, climate: Climate, margin: Held) -> Audit {
+  site = climate.site(@station.place)
+  link = @station.link()
+  answer = fade.need_at(link, site, @target).map(need => Answer.of(need))
+  Audit {
+    answer,
+    purchase: purchase.best(link, site, margin),
+    spare: answer.map(needed => Decibels.units(margin) - needed.margin),
+  }
 }
