@@ -13,11 +13,21 @@ with open("large.grid", "w") as file:
     file.writelines([row] * ROWS)
     file.write("end\n")
 
-lines = ["name,latitude,longitude,ghz,availability"]
-lines += [f"{i},{i % 181 - 90},{i / 8 - 180},20,99.99%" for i in range(STATIONS)]
-command = [os.environ["PROGRAM"], "--grids", ".", "--grid", "large.grid", "batch"]
-output = subprocess.check_output(command, input="\n".join(lines), text=True)
-os.remove("large.grid")
 
-rates = [line.split(",")[1] for line in output.splitlines()[1:]]
-assert rates == [f"{50 + i % COLUMNS / 100:.3f}" for i in range(STATIONS)]
+
+def batch(columns, values):
+    """Returns each station's figures. The time limit is the owner's, for stations with margins."""
+    lines = [f"name,latitude,longitude,ghz,{columns}"]
+    lines += [f"{i},{i % 181 - 90},{i / 8 - 180},20,{value}" for i, value in enumerate(values)]
+    command = [os.environ["PROGRAM"], "--grids", ".", "--grid", "large.grid", "batch"]
+    output = subprocess.check_output(command, input="\n".join(lines), text=True, timeout=60)
+    return [line.split(",")[1:] for line in output.splitlines()[1:]]
+
+
+answers = batch("availability", ["99.99%"] * STATIONS)
+assert [rate for rate, _ in answers] == [f"{50 + i % COLUMNS / 100:.3f}" for i in range(STATIONS)]
+
+# Each station holds just the margin that it was given.
+audited = batch("availability,margin", [f"99.99%,{margin}" for _, margin in answers])
+assert audited == [[*answer, "99.99%", "yes", "53", "0.00"] for answer in answers]
+os.remove("large.grid")

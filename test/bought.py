@@ -1,0 +1,120 @@
+#!/usr/bin/env python3
+"""Asks the built program for every target's margin on random grids, and works out from those alone
+what each margin should buy. model.py checks the targets' margins themselves."""
+import math
+import os
+import random
+import subprocess
+from decimal import Decimal
+from fractions import Fraction
+
+
+def run(*arguments, input=""):
+    command = [os.environ["PROGRAM"], "--grids", ".", "--grid", "bought.grid", *arguments]
+    return subprocess.run(command, input=input, text=True, capture_output=True)
+
+
+def batch(station, columns, rows):
+    """Returns each row's figures, having checked that just those with an empty one are reported."""
+    lines = [f"name,latitude,longitude,ghz,elevation,{columns}"]
+    lines += [",".join(["x", *station, *row]) for row in rows]
+    done = run("batch", input="\n".join(lines))
+    figures = [line.split(",")[1:] for line in done.stdout.splitlines()[1:]]
+    reported = {int(line.split(":")[1].split()[1]) for line in done.stderr.splitlines()}
+    assert len(figures) == len(rows), done.stderr
+    assert reported == {line for line, row in enumerate(figures, 2) if "" in row}, done.stderr
+    assert done.returncode == (1 if reported else 0), done.stderr
+    return figures
+
+
+def two_places(hundredths):
+    return f"{Decimal(hundredths).scaleb(-2):f}"
+
+
+def read_margin(text):
+    """Returns hundredths of a dB, or None if it's out of range."""
+    return math.floor(Fraction(text) * 100) if 0 <= Fraction(text) <= 100000 else None
+
+
+def buys(needs, held):
+    """Returns the strictest target that's met, by trying them all, and its three figures."""
+    met = [target for target, need in needs.items() if need <= held]
+    if not met:
+        return None, ["", "", ""]
+    best = max(met)
+    minutes = math.ceil(Fraction("365.25") * 24 * 60 * (10000 - best) / 10000)
+    return best, [f"{two_places(best)}%", "yes" if best == max(needs) else "no", str(minutes)]
+
+
+def random_margin(near):
+    """Returns text for a margin on, or just either side of, some hundredths of a dB."""
+    places = rng.choice([2, 3, 5, 17, 40])
+    units = near * 10 ** (places - 2) + rng.choice([-1, 0, 1])
+    exponent = rng.choice([0, 0, 0, rng.randrange(-50, 50)])
+    digits = f"{Decimal(f'{units}e{-places - exponent}'):f}"
+    return f"{digits}e{exponent}" if exponent else digits
+
+
+def check_command(station, needs, margin):
+    lat, lon, ghz, elevation = station
+    done = run("--elevation", elevation, "availability", "--", lat, lon, ghz, margin)
+    held = read_margin(margin)
+    if held is None:
+        assert (done.returncode, done.stdout) == (2, ""), margin
+        return
+    best, (percent, at_least, minutes) = buys(needs, held)
+    if best is None:
+        assert (done.returncode, done.stdout) == (1, ""), margin
+        assert f" {two_places(min(needs.values()))} dB" in done.stderr, done.stderr
+        return
+    low, high = ("at least ", "at most ") if at_least == "yes" else ("", "")
+    assert done.returncode == 0 and done.stdout.splitlines() == [
+        f"margin held: {two_places(held)} dB",
+        f"link: {ghz} GHz at {elevation} degrees of elevation",
+        f"availability: {low}{percent}",
+        f"outage: {high}{minutes} minutes a year",
+    ], (station, margin, done)
+
+
+def check_station(station):
+    answers = batch(station, "availability", [[f"{two_places(t)}%"] for t in range(10001)])
+    needs = {target: read_margin(margin) for target, (_, margin) in enumerate(answers) if margin}
+
+    levels = sorted(set(needs.values()))
+    near = [0, 10_000_000, levels[0], levels[-1]] * 5 + rng.choices(levels, k=100)
+    margins = [random_margin(level) for level in near]
+    for margin in margins[:24]:
+        check_command(station, needs, margin)
+
+    expected, audit_rows, audited = [], [], []
+    for margin in margins:
+        held = read_margin(margin)
+        best, figures = (None, [""] * 3) if held is None else buys(needs, held)
+        expected.append(figures)
+        for target in [best or 0, (best or 0) + 1, max(needs) + 1, rng.randrange(9500, 10001)]:
+            audit_rows.append([f"{two_places(target)}%", margin])
+            if held is None:
+                audited.append([""] * 6)
+                continue
+            spare = two_places(held - needs[target]) if target in needs else ""
+            audited.append([*answers[target], *figures, spare])
+            if spare:
+                assert (spare[0] != "-") == (best is not None and best >= target), (station, margin)
+
+    assert batch(station, "margin", [[margin] for margin in margins]) == expected, station
+    assert batch(station, "availability,margin", audit_rows) == audited, station
+
+
+rng = random.Random(1)
+odd_percents = [[0.01], [100], [0.001], [100, 1e-9], [0.11, 0.1, 0.09], [1, 0.1, 0.025]]
+for percents in odd_percents + [[5, 1, 0.3, 0.1, 0.02, 0.005]] * 4:
+    with open("bought.grid", "w") as file:
+        print("rows 3\ncolumns 4\npercents", *percents, file=file)
+        for _ in range(12):
+            print(*sorted(round(200 * rng.random() ** 3, 3) for _ in percents), file=file)
+        print("end", file=file)
+
+    # At 5 degrees, many targets can need the same margin.
+    for elevation in [5, rng.randrange(5, 91)]:
+        place = [f"{rng.uniform(-60, 60):.4f}", f"{rng.uniform(-180, 180):.4f}"]
+        check_station([*place, str(round(10 ** rng.uniform(0, 3))), str(elevation)])
