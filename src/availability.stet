@@ -38,6 +38,9 @@ const minutes_a_year = 1461 * 24 * 60 / 4  // Four years have 1,461 days.
 
 // The rest of the year, rounded up.
 pub fn outage_minutes(uptime: Availability) -> Int {
+  // It's never understated, and is over by less than a minute. A year has 525,960 minutes.
+  claim (result - 1) * 10_000 < (10_000 - uptime) * 525_960 <= result * 10_000
+
   ((whole_year - uptime) * minutes_a_year).ceil_div(whole_year)
 }
 

@@ -17,6 +17,10 @@ pub BadMargin is Shown {
 // Drops any decimals after the second. It works on the digits, since as floats 0.29 is below 0.29,
 // and 6.38999999999999999999 is 6.39.
 pub fn parse(text: Str) -> Held {
+  claim if Decibels.read(text) is some(written) {
+    succeeds == (0 <= written <= 100_000) and if succeeds { result == written.units }
+  }
+
   if Decibels.read(text) is some(exact) { return Held.of(exact.units) else fail BadMargin {} }
 
   // What's dropped isn't 0, so the margin as written is further from 0 than what's kept.

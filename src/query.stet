@@ -121,6 +121,14 @@ pub fn Query.answer(self, climate: Climate) -> Answer {
 }
 
 pub fn Station.buy(self, climate: Climate, margin: Held) -> Purchase {
+  // **The right place, link and margin.** The rules about `best` hold of what's returned.
+  claim before Climate.site(_, place) { place == @place }
+  claim if succeeds {
+    any Climate.site returned site { result == purchase.best(@link(), site, margin) }
+  }
+
+  claim if fails { Climate.site failed _ }
+
   purchase.best(@link(), climate.site(@place), margin)
 }
 
@@ -129,9 +137,32 @@ pub data Audit { answer: Answer?, purchase: Purchase, spare: Decibels? }
 
 // Compares the margin that's held with the one that the target needs.
 pub fn Query.audit(self, climate: Climate, margin: Held) -> Audit {
+  // Each half is what it would be alone, and only a bad cell refuses both.
+  claim before Climate.site(_, place) { place == @station.place }
+  claim if fails { Climate.site failed _ }
+  claim if succeeds {
+    any Climate.site returned site {
+      result.purchase == purchase.best(@station.link(), site, margin)
+        and match fade.need_at(@station.link(), site, @target) {
+          some(need) => result.answer is some(answer)
+            and answer.rate.units == need.rate
+            and answer.margin.units == need.margin
+            and result.spare is some(spare)
+            and spare.units == margin - need.margin
+          none => result.answer is none and result.spare is none
+        }
+    }
+  }
+
+  // **The halves agree.** There's margin to spare exactly when what's bought reaches the target.
+  claim if succeeds and result.spare is some(spare) {
+    (spare >= 0) == (result.purchase is :bought(bought) and bought.availability >= @target)
+  }
+
   site = climate.site(@station.place)
   link = @station.link()
   answer = fade.need_at(link, site, @target).map(need => Answer.of(need))
+  proof purchase.meets_what_it_reaches(link, site, margin, @target)
   Audit {
     answer,
     purchase: purchase.best(link, site, margin),
