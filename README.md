@@ -1,7 +1,8 @@
 # Rain grid fade margins
 Says how much signal margin a satellite ground station needs, so that rain interrupts it no more
-often than a target allows. An ANSI C module, in c/, loads a climate grid of rain rates and keeps it
-in memory. It runs in a sandbox, where the only folder of yours that it can read is `--grids`.
+often than a target allows, or what availability a margin buys. An ANSI C module, in c/, loads a
+climate grid of rain rates and keeps it in memory. It runs in a sandbox, where the only folder of
+yours that it can read is `--grids`.
 
 ## Running it
 Build it with `stet build`, which needs a C compiler. Then give it a latitude, a longitude (north
@@ -16,6 +17,19 @@ and east are positive), a frequency in GHz and an availability:
 **The sample grid's rates are made up.** Plan a real link from a real grid, and give its real
 `--elevation`, which is otherwise 30 degrees.
 
+If the margin is already fixed, give `availability` that instead, in dB from 0 to 100000:
+
+    $ tmp/main --grids grids --grid sample.grid availability -18.14 178.44 20 20
+    margin held: 20.00 dB
+    link: 20 GHz at 30 degrees of elevation
+    availability: 99.85%
+    outage: 789 minutes a year
+
+That's the strictest target for which `station` asks no more than your margin, whose decimals after
+the second are dropped. The outage is the rest of 365.25 days, rounded up to a minute. If the grid
+reaches no stricter target, the truth may be better, so the lines say `at least` and `at most`. If
+your margin buys nothing, standard error gives the least that would.
+
 `batch` loads the grid once for many stations. It reads CSV with the columns name, latitude,
 longitude, ghz, availability and optionally elevation. On a grid of an eighth of a degree, with four
 million cells, 100,000 stations take about 6 seconds, and the grid takes 85 MB.
@@ -26,9 +40,22 @@ million cells, 100,000 stations take about 6 seconds, and the grid takes 85 MB.
     Apia,45.207,25.89
     Goonhilly,27.125,6.39
 
+With a margin column in place of availability, the figures are availability_bought, at_least and
+outage_minutes. With both, it audits the network, which takes about 10 seconds at the size above.
+The spare is your margin less the one that's needed, so it's negative where you're short:
+
+    $ tmp/main --grids grids --grid sample.grid batch < examples/audit.csv
+    name,rain_mm_per_hour,margin_db,availability_bought,at_least,outage_minutes,spare_db
+    Suva,42.297,34.47,99.85%,no,789,-14.47
+    Apia,45.207,25.89,99.96%,no,211,4.11
+    Goonhilly,27.125,6.39,99.99%,yes,53,1.61
+
+A bad value or grid cell empties all of a row's figures. A target beyond the grid empties only the
+rain rate, margin_db and the spare, and a margin that buys nothing only the three for what it buys.
+
 It exits with 2 for a bad command line or CSV. It exits with 1 if the grid can't be used or doesn't
-reach the target, or if any station in a batch was refused. That station's figures are left empty,
-and standard error says why.
+reach the target, if the margin buys nothing, or if any figure in a batch is empty. Standard error
+says why, with a batch's line number. Being short in an audit isn't a failure.
 
 ## Grid files
     # Comments and blank lines are ignored.
@@ -79,10 +106,20 @@ except on a low path, where 10 mm/h can fade more than heavier rain. NOTES.md ha
   model.** A faulty model could fail a check below and give no margin, but never two out of order.
 - A margin depends on nothing but the rate that's given with it and the link: its frequency,
   elevation and latitude.
-- The answer that both commands print from has the rate for the query's own place and target, and
-  that rate's margin on the query's own link, so all of this holds of it. It's refused only if the
-  grid doesn't reach the target, or if one of its four cells has a rate that's above 10,000 mm/h or
-  lower than the one before.
+- The answer that `station` and `batch` print from has the rate for the query's own place and target,
+  and that rate's margin on the query's own link, so all of this holds of it. It's refused only if
+  the grid doesn't reach the target, or if one of its four cells has a rate that's above 10,000 mm/h
+  or lower than the one before.
+- The availability that a margin buys is the best, for the station's own place and link and whatever
+  the fade model: it needs no more than that margin, and every stricter target needs more or gets no
+  margin. It's "at least" just when the grid reaches no stricter target. A margin buys nothing only
+  if every target needs more, and the least of those is the one that it's told.
+- For the same station and link, more margin never buys less availability.
+- An audit's spare is the margin held less the one that's needed. It's zero or more exactly when the
+  availability bought reaches the target.
+- An outage is the rest of 365.25 days, rounded up by less than a minute.
+- A margin that's a whole number of hundredths is read exactly, and is accepted just if it's from 0
+  to 100000. Dropping further decimals, and checking the range of such a margin, are only tested.
 - **Provided that the model's fade has no peak but the one at 10 mm/h,** a margin covers all rain
   that's lighter than its rate, and the checks on margins below never fail. That the model has this
   shape is only tested: at every rate on 15 links, and in steps of 0.1% on over 5,000.
@@ -94,9 +131,11 @@ a failure would stop the program. No margin can be given without passing them, w
 - A margin is the fade of the rate that's given with it, or of 10 mm/h if that's lighter rain and
   fades more.
 - A margin covers the fade of the station's rain at each of the grid's percentages that's at least
-  as common as the target's outage.
+  as common as the target's outage. So does a margin that you hold, for the availability it buys.
+- The grid reaches a target of 0%, where the search for what a margin buys begins.
 
 ## What's only tested
 The fade model itself and rounding its fade up, all of the C and its sandbox, the command line, the
 CSV and the printing. The tests compare the built program with a plain model, on random grids,
-percentages, frequencies and elevations, but not with measured fades.
+percentages, frequencies and elevations, but not with measured fades. They compare what a margin
+buys with trying every target.
