@@ -14,13 +14,16 @@ None.
 6. My margin covers the fade of all rain that the grid says falls at my station at least as often
    as my target allows.
 7. My margin covers the fade of the rain rate printed beside it, and of all lighter rain.
-8. The same rain rate, on the same link at the same latitude, gets the same margin, whichever
-   percentages the grid lists.
-9. The availability that I'm told is the best that my margin buys: `station` asks no more than my
-   margin for it, and for every stricter target asks more or gives no margin.
+8. The same rain rate, on the same link at the same latitude and with the same step, gets the same
+   margin, whichever percentages the grid lists.
+9. The availability that I'm told is the best that my margin buys: with the same step, `station`
+   asks no more than my margin for it, and for every stricter target asks more or gives no margin.
 10. More margin never buys me less availability.
 11. Where an audit gives a spare, it's zero or more exactly when the row shows an availability bought
     that reaches my target.
+12. With a step, the fade margin that I'm given is the smallest multiple of that step that's no less
+    than the margin without it.
+13. Without `--step`, every answer is the one for a step of 0.01, which rounds nothing further.
 
 ## Other rules
 - The fade model is ITU-R P.838-3 for the loss per kilometre, and the Simple Attenuation Model for
@@ -35,12 +38,16 @@ None.
   100000.001 are refused, and -0 is 0. Like an availability, it may have a sign, and an exponent of
   up to three digits. The spare is worked out after the decimals are dropped.
 - The least margin that buys anything is the one for the grid's commonest percentage, since nothing
-  is known about commoner rain.
+  is known about commoner rain. Like any margin that's asked of me, it's rounded up to the step.
+- A step applies to what a margin buys too, or rules 9 and 11 would break. The margin that I hold
+  isn't rounded to the step, either where it's printed or in the spare.
+- A step may have a sign, and an exponent of up to three digits. A bad one is refused by every
+  command, before the grid is opened.
 - Any finite longitude is accepted, and wraps. A place is rounded to a millionth of a degree.
 - The frequency is from 1 to 1000 GHz, and the elevation from 5° to 90°, which is what the model covers.
 - A grid's rates are kept as 32-bit floats, which are rounded to the nearest 0.001 mm/h. So a rate
   with up to three decimals is exact, and a longer one that's very near halfway may go either way.
-  After that, rates round up to 0.001 mm/h, and margins up to 0.01 dB.
+  After that, rates round up to 0.001 mm/h, and margins up to 0.01 dB and then to the step.
 - A percentage's base-10 logarithm is rounded to a millionth. Two of a grid's percentages that round
   alike refuse the file.
 - One negative or non-finite rate refuses the whole file. A rate too large for a 32-bit float counts
