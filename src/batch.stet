@@ -6,6 +6,7 @@ import ./climate { Climate }
 import ./held
 import ./purchase { Purchase }
 import ./query { Answer, Audit, BadQuery, NoMargin, Query, Station }
+import ./steps { Step }
 
 // The cells stay as text, so that a bad one spoils only its own row.
 data Row {
@@ -51,7 +52,7 @@ fn Layout.headings(self) -> List<Text> {
 // that says why.
 pub data Report { table: Text, problems: List<LogLine> }
 
-pub fn report(climate: Climate, input: Str, usual_elevation: Elevation) -> Report {
+pub fn report(climate: Climate, input: Str, usual_elevation: Elevation, step: Step) -> Report {
   // `trim_cells` drops the spaces around a bare cell, but the reader refuses those outside quotes.
   strict_csv = csv.repair(input, ',', csv.Leniency { trim_around_quotes: true })
   var rows = csv.named_reader(strict_csv, ','), problems = List<LogLine>()
@@ -66,7 +67,7 @@ pub fn report(climate: Climate, input: Str, usual_elevation: Elevation) -> Repor
   output.write_row(["name"] + layout.headings())
   while rows.next() {
     row = rows.decode<Row>(options)
-    figures = row.figures(layout, climate, usual_elevation) catch e {
+    figures = row.figures(layout, climate, usual_elevation, step) catch e {
       Figures.refused(layout.headings(), "{e}")
     }
 
@@ -116,9 +117,15 @@ fn Figures.of_audit(audit: Audit, climate: Climate) -> Figures {
 }
 
 // A failure leaves all of the row's figures empty.
-fn Row.figures(self, layout: Layout, climate: Climate, usual_elevation: Elevation) -> Figures {
+fn Row.figures(
+  self,
+  layout: Layout,
+  climate: Climate,
+  usual_elevation: Elevation,
+  step: Step,
+) -> Figures {
   elevation = if @elevation is some(text) { query.parse_elevation(text) } else { usual_elevation }
-  station = Station.parse(@latitude, @longitude, @ghz, elevation)
+  station = Station.parse(@latitude, @longitude, @ghz, elevation, step)
   match layout {
     :targets => Figures.of_answer(Query.parse(station, @availability).answer(climate))
     :margins => Figures.of_purchase(station.buy(climate, held.parse(@margin)))

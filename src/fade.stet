@@ -6,6 +6,7 @@ import ./availability { Availability }
 import ./blend { Amount, max_amount }
 import ./curve { outage_rarity }
 import ./site { Site, commoner_is_never_heavier, stricter_is_never_lighter }
+import ./steps { Step, max_step }
 
 pub type Decibels = Decimal(2)
 
@@ -30,14 +31,17 @@ pub Link is Model {
 // narrower. It dips, and then climbs for good.
 const peak_rate: Amount = heaviest_light_rain * 1000
 
-// A target's rain rate at a station, and the margin for it.
-pub data Need { rate: Amount, margin: Fade }
+// A margin that's been rounded up to a step, which can take it past the deepest Fade.
+pub type Stepped = Int where 0 <= it < max_fade + max_step
+
+// A target's rain rate at a station, and the margin to set for it.
+pub data Need { rate: Amount, margin: Stepped }
 
 // Returns none if the grid doesn't reach the target.
-pub fn need_at<M: Model>(model: M, site: Site, target: Availability) -> Need? {
+pub fn need_at<M: Model>(model: M, site: Site, step: Step, target: Availability) -> Need? {
   claim (result is none) == (site.rate(target) is none)
   claim if result is some(need) {
-    site.rate(target) == need.rate and need.margin == margin(model, need.rate)
+    site.rate(target) == need.rate and need.margin == margin(model, need.rate).round_up(step)
   }
 
   // **Enough.** It covers the rain of each percentage that's at least as common as the outage.
@@ -48,9 +52,9 @@ pub fn need_at<M: Model>(model: M, site: Site, target: Availability) -> Need? {
   }
 
   rate = try site.rate(target)
-  need = Need { rate, margin: margin(model, rate) }
-  if not covers_commoner_rain(model, site, target, need.margin) { has_second_peak() }
-  need
+  least = margin(model, rate)
+  if not covers_commoner_rain(model, site, target, least) { has_second_peak() }
+  Need { rate, margin: least.round_up(step) }
 }
 
 fn covers_commoner_rain<M: Model>(
@@ -128,6 +132,7 @@ fn pivot_of(low: Amount, high: Amount) -> Amount {
 pub proof fn stricter_never_needs_less<M: Model>(
   model: M,
   site: Site,
+  step: Step,
   loose: Availability,
   strict: Availability,
 ) {
@@ -138,8 +143,8 @@ pub proof fn stricter_never_needs_less<M: Model>(
   }
 
   // The same of what a station is told. And if a target gets a margin, no looser one is refused.
-  claim if need_at(model, site, strict) returns some(more)
-      and need_at(model, site, loose) returns told {
+  claim if need_at(model, site, step, strict) returns some(more)
+      and need_at(model, site, step, loose) returns told {
     told is some(less) and less.rate <= more.rate and less.margin <= more.margin
   }
 

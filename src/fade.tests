@@ -100,9 +100,19 @@ test "a second peak stops the program, where it would leave commoner rain uncove
   // The search for 59 mm/h meets no pivot that fades more, so its margin alone raises no alarm.
   model = SecondDip { from: 40_000, to: 60_000 }
   expect margin(model, 59_000) == 29_500
-  expect need_at(model, even_site(29_500, 59_000), 9990) == Need { rate: 59_000, margin: 29_500 }
+  expect need_at(model, even_site(29_500, 59_000), 1, 9990) == Need { rate: 59_000, margin: 29_500 }
 
+  // A step of 10 dB would happen to cover that rain, but mustn't hide the fault.
   sim.allow_panics(1)
   site = even_site(29_501, 59_000)
-  expect tasks.isolated(() => need_at(model, site, 9990)) fails tasks.StopReport { .. }
+  step = each(1, 1000)
+  expect tasks.isolated(() => need_at(model, site, step, 9990)) fails tasks.StopReport { .. }
+}
+
+test "a margin is rounded up to the step, unless it's a multiple already" {
+  link = Link.new(0.0, 20.0, 30.0)
+  (step, stepped) = each((1, 944), (16, 944), (25, 950), (943, 1886), (944, 944), (1000, 1000))
+  site = even_site(0, 10_000)
+  expect need_at(link, site, step, 9990) == Need { rate: 10_000, margin: stepped }
+  expect need_at(link, site, step, 9900) == Need { rate: 0, margin: 0 }
 }

@@ -11,12 +11,14 @@ import ./batch
 import ./climate { Climate }
 import ./held { Held }
 import ./query { Query, Station }
+import ./steps { Step }
 
 // Says how much margin a satellite ground station needs against rain, or what a margin buys.
 data Options {
   grids: cli.File,              // the folder that holds the climate grids
   grid: Text,                   // which of its files to load
   elevation: Elevation = 30.0,  // of the satellite above the horizon
+  step: Text = "0.01",          // round each margin that's needed up to a multiple of this
   command: Command,
 }
 
@@ -32,6 +34,7 @@ Options is cli.Cli {
   grids as "--grids FOLDER",
   grid as "--grid NAME",
   elevation as "--elevation DEGREES",
+  step as "--step DB",
   command as "COMMAND"
 }
 
@@ -64,10 +67,10 @@ fn report_availability(climate: Climate, station: Station, margin: Held) -> u8 {
   0
 }
 
-fn report_batch(climate: Climate, elevation: Elevation) -> u8 {
+fn report_batch(climate: Climate, elevation: Elevation, step: Step) -> u8 {
   bytes = io.read_stdin() catch e { return io.report(2, "rainfade: {e}") }
   input = bytes.utf8() else return io.report(2, "rainfade: the stations aren't UTF-8 text")
-  report = batch.report(climate, input, elevation) catch e {
+  report = batch.report(climate, input, elevation, step) catch e {
     return io.report(2, "rainfade: {system.unquoted_line("{e}")}")
   }
 
@@ -77,12 +80,14 @@ fn report_batch(climate: Climate, elevation: Elevation) -> u8 {
 }
 
 fn run(options: Options) -> u8 {
+  step = steps.parse(options.step) catch e { return io.report(2, "rainfade: {e}") }
+
   // This is all that the C module's sandbox lets it read, beyond the system's own files.
   folder = grants.readable(options.grids.path())
   match options.command {
     :station(latitude, longitude, ghz, target) => {
       query = Query.parse(
-        Station.parse(latitude, longitude, ghz, options.elevation),
+        Station.parse(latitude, longitude, ghz, options.elevation, step),
         target,
       ) catch e {
         return io.report(2, "rainfade: {e}")
@@ -91,14 +96,14 @@ fn run(options: Options) -> u8 {
       report_station(Climate.open(folder, options.grid), query)
     }
     :availability(latitude, longitude, ghz, decibels) => {
-      station = Station.parse(latitude, longitude, ghz, options.elevation) catch e {
+      station = Station.parse(latitude, longitude, ghz, options.elevation, step) catch e {
         return io.report(2, "rainfade: {e}")
       }
 
       margin = held.parse(decibels) catch e { return io.report(2, "rainfade: {e}") }
       report_availability(Climate.open(folder, options.grid), station, margin)
     }
-    :batch => report_batch(Climate.open(folder, options.grid), options.elevation)
+    :batch => report_batch(Climate.open(folder, options.grid), options.elevation, step)
   }
 }
 

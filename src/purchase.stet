@@ -3,14 +3,15 @@ must only panic explicitly
 
 import ./availability { Availability, whole_year }
 import ./curve { outage_rarity }
-import ./fade { Decibels, Fade, Model, need_at, stricter_never_needs_less }
+import ./fade { Decibels, Model, Stepped, need_at, stricter_never_needs_less }
 import ./held { Held }
 import ./site { Site, stricter_is_never_lighter }
+import ./steps { Step }
 
 // `is_at_least` means that the grid reaches no stricter target, so the truth may be better.
 pub data Bought { availability: Availability, is_at_least: Bool }
 
-pub data TooSmall { least: Fade }
+pub data TooSmall { least: Stepped }
 
 pub TooSmall is Shown {
   fn text(self) -> LogLine {
@@ -20,17 +21,19 @@ pub TooSmall is Shown {
 
 pub type Purchase = bought(Bought) | too_small(TooSmall)
 
-// Finds the strictest target that needs no more than the margin that's held.
-pub fn best<M: Model>(model: M, site: Site, held: Held) -> Purchase {
+// Finds the strictest target that needs no more than the margin that's held. What a target needs is
+// rounded up to the step, so the part of a margin that's beyond its last whole step buys nothing.
+pub fn best<M: Model>(model: M, site: Site, step: Step, held: Held) -> Purchase {
   // **It's bought.** The target needs no more than the margin.
   claim if result is :bought(bought) {
-    need_at(model, site, bought.availability) is some(need) and need.margin <= held
+    need_at(model, site, step, bought.availability) is some(need) and need.margin <= held
   }
 
   // **It's the best.** Every stricter target needs more, or gets no margin.
   claim if result is :bought(bought) {
     every stricter: Availability {
-      if stricter > bought.availability and need_at(model, site, stricter) returns some(need) {
+      if stricter > bought.availability
+          and need_at(model, site, step, stricter) returns some(need) {
         need.margin > held
       }
     }
@@ -55,16 +58,16 @@ pub fn best<M: Model>(model: M, site: Site, held: Held) -> Purchase {
   // A margin buys nothing only if every target needs more, and then it's told the least of those.
   claim if result is :too_small(problem) {
     held < problem.least
-      and need_at(model, site, 0) is some(loosest)
+      and need_at(model, site, step, 0) is some(loosest)
       and loosest.margin == problem.least
       and every target: Availability {
-        if need_at(model, site, target) returns some(need) { need.margin >= problem.least }
+        if need_at(model, site, step, target) returns some(need) { need.margin >= problem.least }
       }
   }
 
-  loosest = need_at(model, site, 0) else panic("every grid reaches a target of 0%")
+  loosest = need_at(model, site, step, 0) else panic("every grid reaches a target of 0%")
   if loosest.margin > held {
-    proof stricter_targets_need_as_much(model, site, 0)
+    proof stricter_targets_need_as_much(model, site, step, 0)
     return :too_small(TooSmall { least: loosest.margin })
   }
 
@@ -72,24 +75,29 @@ pub fn best<M: Model>(model: M, site: Site, held: Held) -> Purchase {
   var met: Availability = 0, unmet: Availability = whole_year
   while unmet - met > 1 {
     invariant met < unmet
-    invariant need_at(model, site, met) is some(need) and need.margin <= held
+    invariant need_at(model, site, step, met) is some(need) and need.margin <= held
     invariant site.rate(unmet) is none
-      or (need_at(model, site, unmet) is some(need) and need.margin > held)
+      or (need_at(model, site, step, unmet) is some(need) and need.margin > held)
     decreases unmet - met
 
     target = (met + unmet) / 2
-    if need_at(model, site, target) is some(need) and need.margin <= held {
+    if need_at(model, site, step, target) is some(need) and need.margin <= held {
       met = target
     } else {
       unmet = target
     }
   }
 
-  proof stricter_targets_need_as_much(model, site, unmet)
+  proof stricter_targets_need_as_much(model, site, step, unmet)
   :bought(Bought { availability: met, is_at_least: site.rate(unmet) is none })
 }
 
-proof fn stricter_targets_need_as_much<M: Model>(model: M, site: Site, loose: Availability) {
+proof fn stricter_targets_need_as_much<M: Model>(
+  model: M,
+  site: Site,
+  step: Step,
+  loose: Availability,
+) {
   claim every strict: Availability {
     if strict >= loose and site.rate(loose) is none { site.rate(strict) is none }
   } by {
@@ -98,21 +106,27 @@ proof fn stricter_targets_need_as_much<M: Model>(model: M, site: Site, loose: Av
 
   claim every strict: Availability {
     if strict >= loose
-        and need_at(model, site, loose) returns some(less)
-        and need_at(model, site, strict) returns some(more) {
+        and need_at(model, site, step, loose) returns some(less)
+        and need_at(model, site, step, strict) returns some(more) {
       less.margin <= more.margin
     }
   } by {
-    if strict >= loose { stricter_never_needs_less(model, site, loose, strict) }
+    if strict >= loose { stricter_never_needs_less(model, site, step, loose, strict) }
   }
 }
 
 // **More never buys less,** for any model.
-pub proof fn more_never_buys_less<M: Model>(model: M, site: Site, small: Held, large: Held) {
+pub proof fn more_never_buys_less<M: Model>(
+  model: M,
+  site: Site,
+  step: Step,
+  small: Held,
+  large: Held,
+) {
   require small <= large
 
-  claim if best(model, site, small) returns :bought(less)
-      and best(model, site, large) returns purchase {
+  claim if best(model, site, step, small) returns :bought(less)
+      and best(model, site, step, large) returns purchase {
     purchase is :bought(more) and less.availability <= more.availability
   }
 }
@@ -121,13 +135,14 @@ pub proof fn more_never_buys_less<M: Model>(model: M, site: Site, small: Held, l
 pub proof fn meets_what_it_reaches<M: Model>(
   model: M,
   site: Site,
+  step: Step,
   held: Held,
   target: Availability,
 ) {
-  claim if need_at(model, site, target) returns some(need)
-      and best(model, site, held) returns purchase {
+  claim if need_at(model, site, step, target) returns some(need)
+      and best(model, site, step, held) returns purchase {
     (need.margin <= held) == (purchase is :bought(bought) and bought.availability >= target)
   }
 
-  stricter_targets_need_as_much(model, site, target)
+  stricter_targets_need_as_much(model, site, step, target)
 }

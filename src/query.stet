@@ -6,8 +6,9 @@ import ./fade { Decibels, Model, Need }
 import ./globe { Place }
 import ./held { Held }
 import ./purchase { Purchase }
+import ./steps { Step }
 
-pub data Station { place: Place, frequency: Frequency, elevation: Elevation }
+pub data Station { place: Place, frequency: Frequency, elevation: Elevation, step: Step }
 
 pub data Query { station: Station, target: Availability }
 
@@ -22,11 +23,13 @@ pub fn Station.parse(
   longitude: Str,
   frequency: Str,
   elevation: Elevation,
+  step: Step,
 ) -> Station {
   claim if succeeds {
     result.place == Place.parse(latitude, longitude)
       and frequency.to_float() == result.frequency
       and result.elevation == elevation
+      and result.step == step
   }
 
   claim if Place.parse(latitude, longitude) returns _ {
@@ -38,6 +41,7 @@ pub fn Station.parse(
     frequency: parse_frequency(frequency)
       else fail BadQuery { message: "the frequency must be a number of GHz from 1 to 1000" },
     elevation,
+    step,
   }
 }
 
@@ -89,12 +93,13 @@ fn Station.link(self) -> Link {
 }
 
 pub fn Query.answer(self, climate: Climate) -> Answer {
-  // **The right place and target.** The rules about a Site and `need_at` hold of what's returned.
+  // **The right place, step and target.** The rules about a Site and `need_at` hold of what's
+  // returned.
   claim before Climate.site(_, place) { place == @station.place }
   claim if succeeds {
     any Climate.site returned site {
       site.rate(@target) == result.rate.units
-        and fade.need_at(@station.link(), site, @target) is some(need)
+        and fade.need_at(@station.link(), site, @station.step, @target) is some(need)
         and need.margin == result.margin.units
     }
   }
@@ -111,25 +116,25 @@ pub fn Query.answer(self, climate: Climate) -> Answer {
 
   // **Same rain, same margin.** The grid has no say in it, except through that rate.
   claim if succeeds {
-    result.margin.units == fade.margin(@station.link(), result.rate.units)
+    result.margin.units == fade.margin(@station.link(), result.rate.units).round_up(@station.step)
   }
 
   site = climate.site(@station.place) catch e { fail NoMargin.bad_grid(e) }
-  need = fade.need_at(@station.link(), site, @target)
+  need = fade.need_at(@station.link(), site, @station.step, @target)
     else fail NoMargin.too_strict(climate.rarest_percent)
   Answer.of(need)
 }
 
 pub fn Station.buy(self, climate: Climate, margin: Held) -> Purchase {
-  // **The right place, link and margin.** The rules about `best` hold of what's returned.
+  // **The right place, link, step and margin.** The rules about `best` hold of what's returned.
   claim before Climate.site(_, place) { place == @place }
   claim if succeeds {
-    any Climate.site returned site { result == purchase.best(@link(), site, margin) }
+    any Climate.site returned site { result == purchase.best(@link(), site, @step, margin) }
   }
 
   claim if fails { Climate.site failed _ }
 
-  purchase.best(@link(), climate.site(@place), margin)
+  purchase.best(@link(), climate.site(@place), @step, margin)
 }
 
 // There's no answer and no spare if the grid doesn't reach the target.
@@ -142,8 +147,8 @@ pub fn Query.audit(self, climate: Climate, margin: Held) -> Audit {
   claim if fails { Climate.site failed _ }
   claim if succeeds {
     any Climate.site returned site {
-      result.purchase == purchase.best(@station.link(), site, margin)
-        and match fade.need_at(@station.link(), site, @target) {
+      result.purchase == purchase.best(@station.link(), site, @station.step, margin)
+        and match fade.need_at(@station.link(), site, @station.step, @target) {
           some(need) => result.answer is some(answer)
             and answer.rate.units == need.rate
             and answer.margin.units == need.margin
@@ -161,11 +166,11 @@ pub fn Query.audit(self, climate: Climate, margin: Held) -> Audit {
 
   site = climate.site(@station.place)
   link = @station.link()
-  answer = fade.need_at(link, site, @target).map(need => Answer.of(need))
-  proof purchase.meets_what_it_reaches(link, site, margin, @target)
+  answer = fade.need_at(link, site, @station.step, @target).map(need => Answer.of(need))
+  proof purchase.meets_what_it_reaches(link, site, @station.step, margin, @target)
   Audit {
     answer,
-    purchase: purchase.best(link, site, margin),
+    purchase: purchase.best(link, site, @station.step, margin),
     spare: answer.map(needed => Decibels.units(margin) - needed.margin),
   }
 }
