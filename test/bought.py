@@ -1,6 +1,8 @@
 #!/usr/bin/env python3
 """Asks the built program for every target's margin on random grids, and works out from those alone
-what each margin should buy. model.py checks the targets' margins themselves."""
+what each margin should buy, with and without a step. model.py checks the targets' margins
+themselves."""
+import itertools
 import math
 import os
 import random
@@ -14,11 +16,11 @@ def run(*arguments, input=""):
     return subprocess.run(command, input=input, text=True, capture_output=True)
 
 
-def batch(station, columns, rows):
+def batch(station, options, columns, rows):
     """Returns each row's figures, having checked that just those with an empty one are reported."""
     lines = [f"name,latitude,longitude,ghz,elevation,{columns}"]
     lines += [",".join(["x", *station, *row]) for row in rows]
-    done = run("batch", input="\n".join(lines))
+    done = run(*options, "batch", input="\n".join(lines))
     figures = [line.split(",")[1:] for line in done.stdout.splitlines()[1:]]
     reported = {int(line.split(":")[1].split()[1]) for line in done.stderr.splitlines()}
     assert len(figures) == len(rows), done.stderr
@@ -55,9 +57,9 @@ def random_margin(near):
     return f"{digits}e{exponent}" if exponent else digits
 
 
-def check_command(station, needs, margin):
+def check_command(station, options, needs, margin):
     lat, lon, ghz, elevation = station
-    done = run("--elevation", elevation, "availability", "--", lat, lon, ghz, margin)
+    done = run(*options, "--elevation", elevation, "availability", "--", lat, lon, ghz, margin)
     held = read_margin(margin)
     if held is None:
         assert (done.returncode, done.stdout) == (2, ""), margin
@@ -76,15 +78,20 @@ def check_command(station, needs, margin):
     ], (station, margin, done)
 
 
-def check_station(station):
-    answers = batch(station, "availability", [[f"{two_places(t)}%"] for t in range(10001)])
+def every_target(station, options):
+    return batch(station, options, "availability", [[f"{two_places(t)}%"] for t in range(10001)])
+
+
+def check_station(station, options):
+    answers = every_target(station, options)
     needs = {target: read_margin(margin) for target, (_, margin) in enumerate(answers) if margin}
 
     levels = sorted(set(needs.values()))
     near = [0, 10_000_000, levels[0], levels[-1]] * 5 + rng.choices(levels, k=100)
     margins = [random_margin(level) for level in near]
+    margins += [two_places(rng.randrange(levels[-1] + 1)) for _ in range(50)]  # Between steps too.
     for margin in margins[:24]:
-        check_command(station, needs, margin)
+        check_command(station, options, needs, margin)
 
     expected, audit_rows, audited = [], [], []
     for margin in margins:
@@ -101,11 +108,24 @@ def check_station(station):
             if spare:
                 assert (spare[0] != "-") == (best is not None and best >= target), (station, margin)
 
-    assert batch(station, "margin", [[margin] for margin in margins]) == expected, station
-    assert batch(station, "availability,margin", audit_rows) == audited, station
+    assert batch(station, options, "margin", [[margin] for margin in margins]) == expected, station
+    assert batch(station, options, "availability,margin", audit_rows) == audited, station
+
+
+def check_step(station, step):
+    """Expects the same rates, and the first multiple of the step that covers each plain margin."""
+    def stepped(margin):
+        plain = read_margin(margin)
+        return two_places(next(m for m in itertools.count(plain) if m % step == 0))
+
+    options = ["--step", two_places(step)]
+    expected = [[rate, margin and stepped(margin)] for rate, margin in every_target(station, [])]
+    assert every_target(station, options) == expected, (station, step)
+    check_station(station, options)
 
 
 rng = random.Random(1)
+steps = itertools.cycle([50, 25, 100, 1, 30, 1000, 7, 999, 2])
 odd_percents = [[0.01], [100], [0.001], [100, 1e-9], [0.11, 0.1, 0.09], [1, 0.1, 0.025]]
 for percents in odd_percents + [[5, 1, 0.3, 0.1, 0.02, 0.005]] * 4:
     with open("bought.grid", "w") as file:
@@ -117,4 +137,6 @@ for percents in odd_percents + [[5, 1, 0.3, 0.1, 0.02, 0.005]] * 4:
     # At 5 degrees, many targets can need the same margin.
     for elevation in [5, rng.randrange(5, 91)]:
         place = [f"{rng.uniform(-60, 60):.4f}", f"{rng.uniform(-180, 180):.4f}"]
-        check_station([*place, str(round(10 ** rng.uniform(0, 3))), str(elevation)])
+        station = [*place, str(round(10 ** rng.uniform(0, 3))), str(elevation)]
+        check_station(station, [])
+        check_step(station, next(steps))
