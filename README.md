@@ -17,6 +17,15 @@ and east are positive), a frequency in GHz and an availability:
 **The sample grid's rates are made up.** Plan a real link from a real grid, and give its real
 `--elevation`, which is otherwise 30 degrees.
 
+If your equipment moves in steps, give `--step`, in whole hundredths of a dB from 0.01 to 10. Each
+margin that's needed is then rounded up to a multiple of it. Without the option, the step is 0.01.
+
+    $ tmp/main --grids grids --grid sample.grid --step 0.5 station -18.14 178.44 20 99.95%
+    availability: 99.95%
+    link: 20 GHz at 30 degrees of elevation
+    rain rate: 42.297 mm/h
+    fade margin: 34.50 dB
+
 If the margin is already fixed, give `availability` that instead, in dB from 0 to 100000:
 
     $ tmp/main --grids grids --grid sample.grid availability -18.14 178.44 20 20
@@ -28,11 +37,13 @@ If the margin is already fixed, give `availability` that instead, in dB from 0 t
 That's the strictest target for which `station` asks no more than your margin, whose decimals after
 the second are dropped. The outage is the rest of 365.25 days, rounded up to a minute. If the grid
 reaches no stricter target, the truth may be better, so the lines say `at least` and `at most`. If
-your margin buys nothing, standard error gives the least that would.
+your margin buys nothing, standard error gives the least that would. With `--step`, `station` asks
+for whole steps, so in steps of 0.5, a margin of 21.9 dB buys only what 21.5 does.
 
 `batch` loads the grid once for many stations. It reads CSV with the columns name, latitude,
-longitude, ghz, availability and optionally elevation. On a grid of an eighth of a degree, with four
-million cells, 100,000 stations take about 6 seconds, and the grid takes 85 MB.
+longitude, ghz, availability and optionally elevation. One `--step` serves every row. On a grid of an
+eighth of a degree, with four million cells, 100,000 stations take about 6 seconds, and the grid
+takes 85 MB.
 
     $ tmp/main --grids grids --grid sample.grid batch < examples/stations.csv
     name,rain_mm_per_hour,margin_db
@@ -79,12 +90,14 @@ refused. **Codes such as 999.9 and 9999 count as rain, so replace them first.**
 Each of the four cells around the station is read at the target, linearly in the logarithm of the
 percentage, and the rain rate is a bilinear blend of those. ITU-R P.838-3 and the Simple Attenuation
 Model turn rain into a fade, at sea level with circular polarization. The margin is the deepest fade
-of any rain from none up to the printed rate, rounded up to 0.01 dB. That's the rate's own fade,
+of any rain from none up to the printed rate, rounded up to the step. That's the rate's own fade,
 except on a low path, where 10 mm/h can fade more than heavier rain. NOTES.md has the finer points.
 
 **The fade model's constants haven't been checked against the publications.**
 
 ## What's proved
+These hold for any step, and those that compare two answers take the same step for both, unless they
+say otherwise.
 - The rows and columns that are chosen for a place are the ones on either side of it, and the column
   east of the last is the first. Its latitude is the one that was written, to the nearest millionth
   of a degree. That its longitude is too, less whole turns, is only tested.
@@ -104,12 +117,16 @@ except on a low path, where 10 mm/h can fade more than heavier rain. NOTES.md ha
   that's at least as common as the target's outage, going by that logarithm.
 - For the same station and link, a stricter target never gets a smaller margin, **whatever the fade
   model.** A faulty model could fail a check below and give no margin, but never two out of order.
-- A margin depends on nothing but the rate that's given with it and the link: its frequency,
-  elevation and latitude.
+- A margin depends on nothing but the rate that's given with it, the step and the link: its
+  frequency, elevation and latitude.
+- A step is accepted just if it's a whole number of hundredths from 0.01 to 10, and is read exactly.
+- A margin is the smallest multiple of the step that's no less than the margin for a step of 0.01,
+  which rounds nothing further. The step changes neither the rain rate nor whether there's a margin.
+  That `--step` reaches every command and row, and is otherwise 0.01, is only tested.
 - The answer that `station` and `batch` print from has the rate for the query's own place and target,
-  and that rate's margin on the query's own link, so all of this holds of it. It's refused only if
-  the grid doesn't reach the target, or if one of its four cells has a rate that's above 10,000 mm/h
-  or lower than the one before.
+  and that rate's margin on the query's own link and step, so all of this holds of it. It's refused
+  only if the grid doesn't reach the target, or if one of its four cells has a rate that's above
+  10,000 mm/h or lower than the one before.
 - The availability that a margin buys is the best, for the station's own place and link and whatever
   the fade model: it needs no more than that margin, and every stricter target needs more or gets no
   margin. It's "at least" just when the grid reaches no stricter target. A margin buys nothing only
@@ -128,8 +145,8 @@ except on a low path, where 10 mm/h can fade more than heavier rain. NOTES.md ha
 The C module refuses a file with a negative or non-finite rate. These are checked on every call, and
 a failure would stop the program. No margin can be given without passing them, whatever the model.
 - Each rate is finite and not negative as it arrives from C.
-- A margin is the fade of the rate that's given with it, or of 10 mm/h if that's lighter rain and
-  fades more.
+- Before it's rounded up to the step, a margin is the fade of the rate that's given with it, or of
+  10 mm/h if that's lighter rain and fades more.
 - A margin covers the fade of the station's rain at each of the grid's percentages that's at least
   as common as the target's outage. So does a margin that you hold, for the availability it buys.
 - The grid reaches a target of 0%, where the search for what a margin buys begins.
@@ -138,4 +155,4 @@ a failure would stop the program. No margin can be given without passing them, w
 The fade model itself and rounding its fade up, all of the C and its sandbox, the command line, the
 CSV and the printing. The tests compare the built program with a plain model, on random grids,
 percentages, frequencies and elevations, but not with measured fades. They compare what a margin
-buys with trying every target.
+buys with trying every target, with and without a step.
