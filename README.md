@@ -41,8 +41,8 @@ your margin buys nothing, standard error gives the least that would. With `--ste
 for whole steps, so in steps of 0.5, a margin of 21.9 dB buys only what 21.5 does.
 
 `batch` loads the grid once for many stations. It reads CSV with the columns name, latitude,
-longitude, ghz, availability and optionally elevation. One `--step` serves every row. On a grid of an
-eighth of a degree, with four million cells, 100,000 stations take about 6 seconds, and the grid
+longitude, ghz, availability and optionally elevation. One `--step` serves every row. On a grid of
+an eighth of a degree, with four million cells, 100,000 stations take about 6 seconds, and the grid
 takes 85 MB.
 
     $ tmp/main --grids grids --grid sample.grid batch < examples/stations.csv
