@@ -96,50 +96,52 @@ except on a low path, where 10 mm/h can fade more than heavier rain. NOTES.md ha
 **The fade model's constants haven't been checked against the publications.**
 
 ## What's proved
-These hold for any step, and those that compare two answers take the same step for both, unless they
-say otherwise.
-- The rows and columns that are chosen for a place are the ones on either side of it, and the column
-  east of the last is the first. Its latitude is the one that was written, to the nearest millionth
-  of a degree. That its longitude is too, less whole turns, is only tested.
-- An availability that's accepted is exactly the number of basis points that was written, from 0 to
-  10000. With its % sign, every such value is accepted, along with any place on Earth and any
-  frequency from 1 to 1000 GHz.
-- A grid has the size and percentages that C gave, and each of a station's four cells has the rates
-  that C gave for that row and column, to the nearest 0.001 mm/h. That C gives what the file says,
-  and the same each time, is only tested.
-- A cell's rate at a target is on the straight line between the percentages on either side, rounded
-  up by less than 0.001 mm/h, or is its first rate if the target is looser than them all. The
-  logarithm that places a percentage or a target along that line is only tested.
-- An interpolated rate is within the range of the four cells' rates at the target. It's their
-  bilinear blend, with each cell weighed by how near it is, rounded up by less than 0.002 mm/h.
-- For the same station, a stricter target never gets lighter rain, and if it gets a rate, so does
-  every looser one. The rate is no lighter than the station's rain at each of the grid's percentages
-  that's at least as common as the target's outage, going by that logarithm.
-- For the same station and link, a stricter target never gets a smaller margin, **whatever the fade
-  model.** A faulty model could fail a check below and give no margin, but never two out of order.
-- A margin depends on nothing but the rate that's given with it, the step and the link: its
-  frequency, elevation and latitude.
+The proofs cover the way from a station's values and a loaded grid to its figures. **They don't show
+that a margin is enough in real rain,** which depends on the grid and the fade model. The last
+section lists what they take on trust. Two answers are compared for the same station, link and step,
+unless a rule says otherwise.
+
+**Your values**
+- An availability is read exactly, from 0% to 100%, or refused. With its % sign, every whole number
+  of basis points in that range is accepted.
+- Any place on Earth is accepted, with any frequency from 1 to 1000 GHz. The latitude is the one that
+  you wrote, to the nearest millionth of a degree.
 - A step is accepted just if it's a whole number of hundredths from 0.01 to 10, and is read exactly.
+- A held margin in whole hundredths is accepted just if it's from 0 to 100000, and is read exactly.
+
+**The rain rate**
+- A station's four cells are the ones around it, and the column east of the last is the first.
+- The grid's size, percentages and rates are those that the C module gave, with rates to the nearest
+  0.001 mm/h.
+- A cell's rate at your target is on the straight line between the percentages on either side,
+  rounded up by less than 0.001 mm/h. A target that's looser than them all gets the first rate.
+- Your rate never leaves the range of those four rates. It's their bilinear blend, rounded up by less
+  than 0.002 mm/h.
+- A stricter target never gets lighter rain, and if it gets a rate, so does every looser one.
+- Your rate is no lighter than any rain that the grid lists for your station as falling at least as
+  often as your target allows.
+
+**The margin that you need**
+- The rate and the margin are for your own place, target, link and step. The margin depends only on
+  that rate, the step and the link's frequency, elevation and latitude.
+- Once the grid has loaded, valid values are refused only if it doesn't reach your target, or one of
+  your four cells has a rate that's above 10,000 mm/h or lower than the one before.
+- A stricter target never gets a smaller margin, **whatever the fade model.** A faulty model could
+  fail a check below and give no margin, but never two out of order.
 - A margin is the smallest multiple of the step that's no less than the margin for a step of 0.01,
   which rounds nothing further. The step changes neither the rain rate nor whether there's a margin.
-  That `--step` reaches every command and row, and is otherwise 0.01, is only tested.
-- The answer that `station` and `batch` print from has the rate for the query's own place and target,
-  and that rate's margin on the query's own link and step, so all of this holds of it. It's refused
-  only if the grid doesn't reach the target, or if one of its four cells has a rate that's above
-  10,000 mm/h or lower than the one before.
-- The availability that a margin buys is the best, for the station's own place and link and whatever
-  the fade model: it needs no more than that margin, and every stricter target needs more or gets no
-  margin. It's "at least" just when the grid reaches no stricter target. A margin buys nothing only
-  if every target needs more, and the least of those is the one that it's told.
-- For the same station and link, more margin never buys less availability.
-- An audit's spare is the margin held less the one that's needed. It's zero or more exactly when the
-  availability bought reaches the target.
-- An outage is the rest of 365.25 days, rounded up by less than a minute.
-- A margin that's a whole number of hundredths is read exactly, and is accepted just if it's from 0
-  to 100000. Dropping further decimals, and checking the range of such a margin, are only tested.
 - **Provided that the model's fade has no peak but the one at 10 mm/h,** a margin covers all rain
-  that's lighter than its rate, and the checks on margins below never fail. That the model has this
-  shape is only tested: at every rate on 15 links, and in steps of 0.1% on over 5,000.
+  that's lighter than its rate, and the checks on margins below never fail.
+
+**The availability that a margin buys**
+- It's the best, whatever the fade model: it needs no more than your margin, and every stricter
+  target needs more or gets no margin. It's "at least" just when the grid reaches no stricter target.
+- Your margin buys nothing only if every target that the grid reaches needs more. You're then told
+  the least that any of them needs.
+- More margin never buys less availability.
+- An audit's spare is your margin less the one that's needed. Where there is a spare, it's zero or
+  more exactly when the availability bought reaches your target.
+- An outage is the rest of 365.25 days, rounded up by less than a minute.
 
 ## What's checked as it runs
 The C module refuses a file with a negative or non-finite rate. These are checked on every call, and
@@ -152,7 +154,17 @@ a failure would stop the program. No margin can be given without passing them, w
 - The grid reaches a target of 0%, where the search for what a margin buys begins.
 
 ## What's only tested
-The fade model itself and rounding its fade up, all of the C and its sandbox, the command line, the
-CSV and the printing. The tests compare the built program with a plain model, on random grids,
-percentages, frequencies and elevations, but not with measured fades. They compare what a margin
-buys with trying every target, with and without a step.
+- The fade model, and rounding its fade up. That it has only one peak is tried at every rate on 15
+  links, and in steps of 0.1% on over 5,000.
+- All of the C and its sandbox: that the grid you name is loaded, and that its cells are what the
+  file says, each time they're read.
+- The logarithm that places a target among the grid's percentages. It decides where on the line a
+  rate is read, which rain is commoner than your target, and whether the grid reaches that target.
+- The command line, the CSV and the printing. That includes reading an elevation, and giving each
+  command and row the right elevation and step, or their defaults.
+- That a longitude is the one that you wrote, less whole turns.
+- Reading a held margin that has more than two decimals.
+
+The tests compare the built program with a plain model, on random grids, percentages, frequencies and
+elevations, but not with measured fades. They compare what a margin buys with trying every target,
+with and without a step.
