@@ -37,3 +37,49 @@ The stations are at 20 GHz and 30° of elevation.
   the folder. Extreme rates, percentages and sizes.
 - Audits of 100,000 stations on four million cells took 12 s with 5 percentages, and 25 s with 17.
   A million stations on a small grid took 64 s.
+
+## 2027-01-07, again, at 87f7743
+**No bug was found.** This review looked where the one above didn't, whose six points still stand.
+
+### For the owner to decide
+README.md or NOTES.md allows each of these too. All but the last exit with 0 and give no warning.
+"Suva" is `-18.14 178.44 20 99.95%`, which needs 34.47 dB on the sample grid.
+
+7. **A grid that's laid out another way loads, and gives believable margins.** With the sample's
+   columns starting at Greenwich, Suva gets 25.01 dB. With its `rows` and `columns` counts swapped,
+   it gets 30.55, and with 180° repeated as a last column, 34.41. With the south pole first, Goonhilly
+   in examples/stations.csv gets 4.97 dB in place of 6.39. Nor need a pole's cells agree: with 5 and
+   50 mm/h in the first row, the north pole needs 0.78 or 13.83 dB, depending on the longitude that's
+   typed. Should the header state its first latitude and longitude, and a pole's cells have to agree?
+8. **A batch doesn't show when it assumed an elevation.** Suva, holding 40 dB with an empty elevation
+   cell, passes an audit with 5.53 dB to spare. If it's really at 10°, it's 16.67 dB short. `station`
+   prints the elevation that it used. Should an empty cell be refused unless `--elevation` is given?
+9. **A CSV that's cut inside its last number looks whole.** Suva's row, cut from `99.95` to `99.9`,
+   gets 22.92 dB, and the output doesn't repeat the target. A grid has `end` to guard against this.
+   Should a last row with no line ending get a warning?
+10. **A name loses its outer spaces even inside quotes,** so `" a "` comes out as `a`, and may no longer
+    match the list that it came from. NOTES.md says both that spaces around cells are ignored and
+    that names are copied unchanged. Which is meant here?
+11. **A "no data" cell refuses a station that gives it no weight.** With four columns and 99999 at
+    90° N, 0°, a station at exactly 90° W is refused, and one at 90° E is answered. That's safe, but
+    would refuse round-numbered places next to a masked sea. Should such a cell be ignored?
+
+### What was tried
+- The C loader alone, under the address and undefined-behaviour sanitizers, on 200,000 mutated grids.
+  It agreed with a separate reader on which to refuse, and on every rate of the 21,949 that loaded.
+- A copy of the fade's formula on 3 million combinations of exponent, freezing level and elevation,
+  spanning all that's allowed. 23,251 dipped, and none had a second peak, which would be a panic.
+
+The rest was on the built program.
+- Options repeated, misspelled and placed among the operands. Negative operands such as `-.5`.
+- Folders with odd names or reached by links, and the program run by a link, with an empty
+  environment, and without main.foreign. A folder is refused if it's above the home folder, or if
+  its name has a line break or isn't UTF-8.
+- Grids from a pipe that stalls for 35 s, with 10,000 percentages, and with 26 million cells (10 s).
+  One with a byte order mark or bare CRs is refused at line 1, and one that's too big for the C
+  module's memory says so.
+- Line numbers after blank lines and names of several lines. Elevations such as `NA`, spreadsheet
+  leftovers, and 400,000 bad rows with a slow reader of standard error, which lost no line.
+- An audit of 20,000 stations on one core, and twelve at once. Each gave the same output.
+- Killing the program, or the C module's process, in mid-batch. Neither printed a partial table or
+  exited with 0. Killing the program while a grid loads ends the C module's process too.
