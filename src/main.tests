@@ -522,3 +522,28 @@ test "with a step, a margin buys only what `station` asks no more for" with scen
       == refused(1, "the margin buys no availability here, as that takes at least 5.00 dB")
   })
 }
+
+const no_elevation = "the elevation cell is empty, so fill in the elevation or give --elevation"
+
+test "an audit refuses a station whose elevation is empty" with scenarios {
+  lines = [
+    "{header},margin,elevation",
+    "Suva,-18.14,178.44,20,99.95%,45,",
+    "low,-18.14,178.44,20,99.95%,45,10",
+    "spaces,-18.14,178.44,20,99.95%,45,  ",
+    "usual,-18.14,178.44,20,99.95%,45,30",
+  ]
+  stdout = """
+    {audit_header}
+    Suva,,,,,,
+    low,47.943,60.83,99.87%,no,684,-15.83
+    spaces,,,,,,
+    usual,47.943,38.50,99.96%,no,211,6.50
+
+    """
+
+  stderr = "rainfade: line 2: {no_elevation}\nrainfade: line 4: {no_elevation}\n"
+  with_tool(() => {
+    expect batch_of("--grid pacific.grid", lines) == CommandResult { exit_code: 1, stdout, stderr }
+  })
+}
