@@ -547,3 +547,52 @@ test "an audit refuses a station whose elevation is empty" with scenarios {
     expect batch_of("--grid pacific.grid", lines) == CommandResult { exit_code: 1, stdout, stderr }
   })
 }
+
+// The columns after ghz for each kind of batch, a good row's cells in them, and how many figures
+// that row gets.
+const batch_kinds: List<(Text, Text, Int)> = [
+  ("availability", "99.5%", 2),
+  ("margin", "20", 3),
+  ("availability,margin", "99.5%,20", 6),
+]
+
+test "a row gets figures only for values that were given, in its cells or by --elevation"
+    with scenarios {
+  (columns, values, figure_count) = batch_kinds[each(0..3)]
+  given: Int? = each(none, 30, 10)
+  blank = each("", " \t", "\"\"", " \" \" ")
+  names = "name,elevation,latitude,longitude,ghz,{columns}"
+  cells: List<Text> = "Suva,60,-18.14,178.44,20,{values}".split(',').map(cell => Text(cell))
+  option = if given is some(degrees) { "--elevation {degrees}" } else { "" }
+  with_tool(() => {
+    // Whichever value is left out, the row is either refused or read as if it had the option's.
+    for column in 1..cells.size {
+      var row = copy cells
+      row[column] = blank
+      outcome = batch_of("--grid pacific.grid {option}", [names, row.join(",")])
+      if column == 1 and given is some(degrees) {
+        row[column] = "{degrees}"
+        expect outcome == batch_of("--grid pacific.grid", [names, row.join(",")])
+        expect outcome.exit_code == 0
+      } else {
+        expect outcome.stdout.lines()[1] == "Suva{",".repeat(figure_count)}"
+        expect outcome.exit_code == 1 and outcome.stderr.starts_with("rainfade: line 2: ")
+        if column == 1 {
+          expect outcome.stderr == "rainfade: line 2: {no_elevation}\n"
+        }
+      }
+    }
+  })
+}
+
+test "with no elevation column, every row has --elevation, or else 30 degrees" with scenarios {
+  (columns, values, _) = batch_kinds[each(0..3)]
+  (option, degrees) = each(("", 30), ("--elevation 10", 10))
+  names = "name,latitude,longitude,ghz,{columns}"
+  row = "Suva,-18.14,178.44,20,{values}"
+  with_tool(() => {
+    outcome = batch_of("--grid pacific.grid {option}", [names, row])
+    expect outcome == batch_of("--grid pacific.grid", ["{names},elevation", "{row},{degrees}"])
+    expect outcome.exit_code == 0
+  })
+}
