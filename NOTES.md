@@ -24,11 +24,12 @@ None.
 12. With a step, the fade margin that I'm given is the smallest multiple of that step that's no less
     than the margin without it.
 13. Without `--step`, every answer is the one for a step of 0.01, which rounds nothing further.
+14. A row whose elevation is empty gets figures only if I gave `--elevation`.
 
 ## Other rules
 - The fade model is ITU-R P.838-3 for the loss per kilometre, and the Simple Attenuation Model for
   the path. It isn't ITU-R P.618, which uses only the rate at 0.01%.
-- A link is at sea level, with circular polarization, and 30° of elevation unless it's given another.
+- A link is at sea level, with circular polarization.
 - A target that's stricter than the grid's rarest percentage, as 100% always is, is a valid
   availability but gets no margin. One that's looser than the commonest percentage gets that
   percentage's rate and margin.
@@ -59,8 +60,10 @@ None.
 - The freezing level is 4.8 km within 30° of the equator, and falls to 0.8 km at 70°. It's held
   there up to the poles, where the model would have rain cost nothing.
 - A batch's column names may be in any order and case, and spaces around cells are ignored. An
-  unknown column or a malformed row refuses the whole batch. An empty elevation means `--elevation`.
-  Empty lines are skipped, but a line of only spaces is a malformed row.
+  unknown column or a malformed row refuses the whole batch. Empty lines are skipped, but a line of
+  only spaces is a malformed row.
+- An elevation cell of only spaces and tabs is empty, even in quotes. A row's elevation is checked
+  before its other values.
 - In an audit, an empty availability is a bad value, as an empty margin is. A row gets one line on
   standard error for its first bad value or grid cell, or else one for each half that's empty.
 - A batch's names are copied unchanged, even one that a spreadsheet would run as a formula.

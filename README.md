@@ -45,6 +45,9 @@ longitude, ghz, availability and optionally elevation. One `--step` serves every
 an eighth of a degree, with four million cells, 100,000 stations take about 6 seconds, and the grid
 takes 85 MB.
 
+With no elevation column, every row has `--elevation`, or else 30 degrees. If there is one, an empty
+cell in it is a bad value unless you give `--elevation`, whose value it then takes.
+
     $ tmp/main --grids grids --grid sample.grid batch < examples/stations.csv
     name,rain_mm_per_hour,margin_db
     Suva,42.297,34.47

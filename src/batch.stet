@@ -5,7 +5,7 @@ import ./availability
 import ./climate { Climate }
 import ./held
 import ./purchase { Purchase }
-import ./query { Answer, Audit, BadQuery, NoMargin, Query, Station }
+import ./query { Answer, Audit, BadQuery, NoMargin, Query, Station, usual_elevation }
 import ./steps { Step }
 
 // The cells stay as text, so that a bad one spoils only its own row.
@@ -52,7 +52,7 @@ fn Layout.headings(self) -> List<Text> {
 // that says why.
 pub data Report { table: Text, problems: List<LogLine> }
 
-pub fn report(climate: Climate, input: Str, usual_elevation: Elevation, step: Step) -> Report {
+pub fn report(climate: Climate, input: Str, given_elevation: Elevation?, step: Step) -> Report {
   // `trim_cells` drops the spaces around a bare cell, but the reader refuses those outside quotes.
   strict_csv = csv.repair(input, ',', csv.Leniency { trim_around_quotes: true })
   var rows = csv.named_reader(strict_csv, ','), problems = List<LogLine>()
@@ -63,11 +63,17 @@ pub fn report(climate: Climate, input: Str, usual_elevation: Elevation, step: St
     trim_cells: true,
   }
 
+  // An empty cell may have been forgotten, so only an elevation that was given can stand in for it.
+  var fallback_elevation = given_elevation
+  if given_elevation is none and not rows.names.has("elevation") {
+    fallback_elevation = usual_elevation
+  }
+
   var output = csv.Writer.for_programs(',', line_ending: :lf)
   output.write_row(["name"] + layout.headings())
   while rows.next() {
     row = rows.decode<Row>(options)
-    figures = row.figures(layout, climate, usual_elevation, step) catch e {
+    figures = row.figures(layout, climate, fallback_elevation, step) catch e {
       Figures.refused(layout.headings(), "{e}")
     }
 
@@ -121,10 +127,16 @@ fn Row.figures(
   self,
   layout: Layout,
   climate: Climate,
-  usual_elevation: Elevation,
+  fallback_elevation: Elevation?,
   step: Step,
 ) -> Figures {
-  elevation = if @elevation is some(text) { query.parse_elevation(text) } else { usual_elevation }
+  elevation = match @elevation {
+    some(text) => query.parse_elevation(text)
+    none => fallback_elevation else fail BadQuery {
+      message: "the elevation cell is empty, so fill in the elevation or give --elevation",
+    }
+  }
+
   station = Station.parse(@latitude, @longitude, @ghz, elevation, step)
   match layout {
     :targets => Figures.of_answer(Query.parse(station, @availability).answer(climate))

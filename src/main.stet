@@ -10,15 +10,15 @@ import ./availability
 import ./batch
 import ./climate { Climate }
 import ./held { Held }
-import ./query { Query, Station }
+import ./query { Query, Station, usual_elevation }
 import ./steps { Step }
 
 // Says how much margin a satellite ground station needs against rain, or what a margin buys.
 data Options {
-  grids: cli.File,              // the folder that holds the climate grids
-  grid: Text,                   // which of its files to load
-  elevation: Elevation = 30.0,  // of the satellite above the horizon
-  step: Text = "0.01",          // round each margin that's needed up to a multiple of this
+  grids: cli.File,        // the folder that holds the climate grids
+  grid: Text,             // which of its files to load
+  elevation: Elevation?,  // of the satellite above the horizon, 30 by default
+  step: Text = "0.01",    // round each margin that's needed up to a multiple of this
   command: Command,
 }
 
@@ -67,7 +67,7 @@ fn report_availability(climate: Climate, station: Station, margin: Held) -> u8 {
   0
 }
 
-fn report_batch(climate: Climate, elevation: Elevation, step: Step) -> u8 {
+fn report_batch(climate: Climate, elevation: Elevation?, step: Step) -> u8 {
   bytes = io.read_stdin() catch e { return io.report(2, "rainfade: {e}") }
   input = bytes.utf8() else return io.report(2, "rainfade: the stations aren't UTF-8 text")
   report = batch.report(climate, input, elevation, step) catch e {
@@ -81,13 +81,14 @@ fn report_batch(climate: Climate, elevation: Elevation, step: Step) -> u8 {
 
 fn run(options: Options) -> u8 {
   step = steps.parse(options.step) catch e { return io.report(2, "rainfade: {e}") }
+  elevation = options.elevation else usual_elevation
 
   // This is all that the C module's sandbox lets it read, beyond the system's own files.
   folder = grants.readable(options.grids.path())
   match options.command {
     :station(latitude, longitude, ghz, target) => {
       query = Query.parse(
-        Station.parse(latitude, longitude, ghz, options.elevation, step),
+        Station.parse(latitude, longitude, ghz, elevation, step),
         target,
       ) catch e {
         return io.report(2, "rainfade: {e}")
@@ -96,7 +97,7 @@ fn run(options: Options) -> u8 {
       report_station(Climate.open(folder, options.grid), query)
     }
     :availability(latitude, longitude, ghz, decibels) => {
-      station = Station.parse(latitude, longitude, ghz, options.elevation, step) catch e {
+      station = Station.parse(latitude, longitude, ghz, elevation, step) catch e {
         return io.report(2, "rainfade: {e}")
       }
 

@@ -85,7 +85,7 @@ test "spaces around a cell are ignored, whether or not it's quoted" with scenari
   })
 
   with_tool(() => {
-    expect run_batch("", "{byte_order_mark}{rows.join("\r\n")}")
+    expect run_batch("--elevation 30", "{byte_order_mark}{rows.join("\r\n")}")
       == CommandResult { stdout: "{report_header}\nDish,10.000,4.72\nUsual,10.000,9.44\n" }
   })
 }
@@ -109,7 +109,7 @@ test "a refused station doesn't stop the others" with scenarios {
 
   stdout = "{report_header}\nA,,\nB,,\nC,,\nD,10.000,9.44\n"
   with_tool(() => {
-    expect run_batch("", input) == CommandResult { exit_code: 1, stdout, stderr }
+    expect run_batch("--elevation 30", input) == CommandResult { exit_code: 1, stdout, stderr }
   })
 }
 
@@ -343,7 +343,15 @@ test "a margin that's bad or too small empties only its own row" with scenarios 
     """
 
   with_tool(() => {
-    expect batch_of("--grid pacific.grid", lines) == CommandResult { exit_code: 1, stdout, stderr }
+    expect batch_of("--grid pacific.grid --elevation 30", lines)
+      == CommandResult { exit_code: 1, stdout, stderr }
+
+    // Without the option, a row's empty elevation is its first bad value.
+    expect batch_of("--grid pacific.grid", lines) == CommandResult {
+      exit_code: 1,
+      stdout: "{margins_header}\nSuva,,,\nleast,,,\ndry,,,\nsteep,99.93%,no,369\nthin,,,\nblank,,,\nhuge,,,\n",
+      stderr: [2, 3, 4, 6, 7, 8].map(line => "rainfade: line {line}: {no_elevation}\n").join(""),
+    }
   })
 }
 

@@ -10,6 +10,9 @@ import ./steps { Step }
 
 pub data Station { place: Place, frequency: Frequency, elevation: Elevation, step: Step }
 
+// For a station whose elevation isn't stated anywhere. A batch's empty cell doesn't get it.
+pub const usual_elevation: Elevation = 30.0
+
 pub data Query { station: Station, target: Availability }
 
 pub data BadQuery { message: LogLine }
