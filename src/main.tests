@@ -604,3 +604,16 @@ test "with no elevation column, every row has --elevation, or else 30 degrees" w
     expect outcome.exit_code == 0
   })
 }
+
+fn cut_short_warning(line: Int) -> Text {
+  "rainfade: line {line}: this row has no line ending, and may be cut short\n"
+}
+
+test "a last row with no line ending is answered, with a warning" with scenarios {
+  input = "{header}\nwhole,0,0,20,99.95\ncut,0,0,20,99.9"
+  stdout = "{report_header}\nwhole,37.848,31.25\ncut,24.000,20.85\n"
+  with_tool(() => {
+    expect run_command("--grids testdata/grids --grid even.grid batch", input: input)
+      == CommandResult { stdout, stderr: cut_short_warning(3) }
+  })
+}
