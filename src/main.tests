@@ -617,3 +617,34 @@ test "a last row with no line ending is answered, with a warning" with scenarios
       == CommandResult { stdout, stderr: cut_short_warning(3) }
   })
 }
+
+test "a list that's cut anywhere inside a station's row is refused or warned of" with scenarios {
+  (columns, values, _) = batch_kinds[each(0..3)]
+  ending = each("\n", "\r\n")
+
+  // Each piece is a row or a blank line, and has the line that a station's row starts on.
+  pieces: List<(Text, Int?)> = [
+    ("name,latitude,longitude,ghz,{columns}", none),
+    ("A,0,0,20,{values}", 2),
+    ("", none),
+    ("\"B\nb\",0,0,20,{values} ", 4),
+  ]
+  with_tool(() => {
+    var before = ""
+    for (piece, station_line) in pieces {
+      for size in 1..=piece.size {
+        // But for the warning, it's treated just as it would be with its line ending.
+        cut = before + piece[..size]
+        var expected = run_batch("", cut + ending)
+        if expected.stdout != "" and station_line is some(line) {
+          expected.stderr += cut_short_warning(line)
+        }
+
+        expect run_batch("", cut) == expected
+      }
+
+      before += piece + ending
+      expect run_batch("", before).stderr == ""
+    }
+  })
+}
