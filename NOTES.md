@@ -66,6 +66,8 @@ None.
   before its other values.
 - In an audit, an empty availability is a bad value, as an empty margin is. A row gets one line on
   standard error for its first bad value or grid cell, or else one for each half that's empty.
+- The warning that a row may be cut short comes after any other lines on standard error. Like them,
+  it gives the line that the row starts on. A list that ends between a CR and its LF is malformed.
 - A batch's names are copied unchanged, even one that a spreadsheet would run as a formula.
 - If the output can't be written, `batch` exits with 1. `station` and `availability` exit with 101,
   or with 141 if it's a closed pipe.

@@ -71,6 +71,9 @@ It exits with 2 for a bad command line or CSV. It exits with 1 if the grid can't
 reach the target, if the margin buys nothing, or if any figure in a batch is empty. Standard error
 says why, with a batch's line number. Being short in an audit isn't a failure.
 
+If the last station's row has no line ending, standard error warns that it may be cut short. That
+changes neither the table nor the exit code. **A cut between rows can't be noticed.**
+
 ## Grid files
     # Comments and blank lines are ignored.
     rows 2

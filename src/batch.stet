@@ -49,8 +49,8 @@ fn Layout.headings(self) -> List<Text> {
 }
 
 // `table` has a row for each station, in order. Wherever a figure is empty, `problems` has a line
-// that says why.
-pub data Report { table: Text, problems: List<LogLine> }
+// that says why. A `warning` isn't a failure.
+pub data Report { table: Text, problems: List<LogLine>, warning: LogLine? }
 
 pub fn report(climate: Climate, input: Str, given_elevation: Elevation?, step: Step) -> Report {
   // `trim_cells` drops the spaces around a bare cell, but the reader refuses those outside quotes.
@@ -69,7 +69,7 @@ pub fn report(climate: Climate, input: Str, given_elevation: Elevation?, step: S
     fallback_elevation = usual_elevation
   }
 
-  var output = csv.Writer.for_programs(',', line_ending: :lf)
+  var output = csv.Writer.for_programs(',', line_ending: :lf), last_line: Size? = none
   output.write_row(["name"] + layout.headings())
   while rows.next() {
     row = rows.decode<Row>(options)
@@ -79,9 +79,16 @@ pub fn report(climate: Climate, input: Str, given_elevation: Elevation?, step: S
 
     output.write_row([row.name] + figures.cells)
     for problem in figures.problems { problems.push("line {rows.line}: {problem}") }
+    last_line = rows.line
   }
 
-  Report { table: output.take_text(), problems }
+  // A number that's lost its last digits is still a number, so this is the only sign of a cut.
+  var warning: LogLine? = none
+  if last_line is some(line) and not input.ends_with("\n") {
+    warning = "line {line}: this row has no line ending, and may be cut short"
+  }
+
+  Report { table: output.take_text(), problems, warning }
 }
 
 // Cells of a row's output, and the reasons for any that are empty.

@@ -76,6 +76,7 @@ fn report_batch(climate: Climate, elevation: Elevation?, step: Step) -> u8 {
 
   io.write_stdout(report.table) catch e { return io.report(1, "rainfade: output was lost: {e}") }
   for problem in report.problems { Log.line("rainfade: {problem}") }
+  if report.warning is some(warning) { Log.line("rainfade: {warning}") }
   if report.problems.is_empty() { 0 } else { 1 }
 }
 

@@ -85,8 +85,10 @@ test "spaces around a cell are ignored, whether or not it's quoted" with scenari
   })
 
   with_tool(() => {
-    expect run_batch("--elevation 30", "{byte_order_mark}{rows.join("\r\n")}")
-      == CommandResult { stdout: "{report_header}\nDish,10.000,4.72\nUsual,10.000,9.44\n" }
+    expect run_batch("--elevation 30", "{byte_order_mark}{rows.join("\r\n")}") == CommandResult {
+      stdout: "{report_header}\nDish,10.000,4.72\nUsual,10.000,9.44\n",
+      stderr: cut_short_warning(3),
+    }
   })
 }
 

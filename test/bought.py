@@ -20,7 +20,7 @@ def batch(station, options, columns, rows):
     """Returns each row's figures, having checked that just those with an empty one are reported."""
     lines = [f"name,latitude,longitude,ghz,elevation,{columns}"]
     lines += [",".join(["x", *station, *row]) for row in rows]
-    done = run(*options, "batch", input="\n".join(lines))
+    done = run(*options, "batch", input="\n".join(lines) + "\n")
     figures = [line.split(",")[1:] for line in done.stdout.splitlines()[1:]]
     reported = {int(line.split(":")[1].split()[1]) for line in done.stderr.splitlines()}
     assert len(figures) == len(rows), done.stderr

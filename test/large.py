@@ -22,7 +22,8 @@ def batch(columns, values, *options):
     lines = [f"name,latitude,longitude,ghz,{columns}"]
     lines += [f"{i},{i % 181 - 90},{i / 8 - 180},20,{value}" for i, value in enumerate(values)]
     command = [os.environ["PROGRAM"], "--grids", ".", "--grid", "large.grid", *options, "batch"]
-    output = subprocess.check_output(command, input="\n".join(lines), text=True, timeout=60)
+    table = "\n".join(lines) + "\n"
+    output = subprocess.check_output(command, input=table, text=True, timeout=60)
     return [line.split(",")[1:] for line in output.splitlines()[1:]]
 
 

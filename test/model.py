@@ -47,7 +47,8 @@ def run(grid, percents, stations):
     lines = ["name,latitude,longitude,ghz,availability,elevation"]
     lines += [f"x,{lat},{lon},{ghz},{points / 100}%,{up}" for lat, lon, ghz, points, up in stations]
     command = [os.environ["PROGRAM"], "--grids", ".", "--grid", "random.grid", "batch"]
-    done = subprocess.run(command, input="\n".join(lines), text=True, capture_output=True)
+    table = "\n".join(lines) + "\n"
+    done = subprocess.run(command, input=table, text=True, capture_output=True)
     rows = done.stdout.splitlines()[1:]
     answers = [None if row == "x,," else tuple(map(float, row.split(",")[1:])) for row in rows]
 
