@@ -650,3 +650,64 @@ test "a list that's cut anywhere inside a station's row is refused or warned of"
     }
   })
 }
+
+test "a bad cell doesn't refuse a station on the next column or row" with scenarios {
+  (place, margin) = each(("0 90", "53.65"), ("0 -90", "53.65"), ("-90 0", "20.75"))
+  with_tool(() => {
+    expect on_grid("one-gap.grid", "station {place} 20 99.99%")
+      == reported("99.99", 20, 30, "70.000", margin)
+  })
+}
+
+test "a batch is refused only where a bad cell has weight, however little" with scenarios {
+  lines = [
+    header,
+    "west,0,-90,20,99.9%",
+    "east,0,90,20,99.9%",
+    "on a column,45,-90,20,99.9%",
+    "wrapped,-45,270,20,99.9%",
+    "on a row,0,135,20,99.9%",
+    "north pole,90,-45,20,99.9%",
+    "just east,0,-89.999999,20,99.9%",
+    "just south,-0.000001,135,20,99.9%",
+    "on the gap,0,0,20,99.9%",
+  ]
+  stdout = """
+    {report_header}
+    west,24.000,20.85
+    east,44.000,35.69
+    on a column,14.000,9.12
+    wrapped,18.000,11.72
+    on a row,40.000,32.81
+    north pole,4.000,0.62
+    just east,,
+    just south,,
+    on the gap,,
+
+    """
+
+  stderr = """
+    rainfade: line 8: the cell in row 2, column 3 has a rate above 10000 mm/h
+    rainfade: line 9: the cell in row 3, column 4 has a rate that's lower than the one before
+    rainfade: line 10: the cell in row 2, column 3 has a rate above 10000 mm/h
+
+    """
+
+  with_tool(() => {
+    expect batch_of("--grid coast.grid", lines) == CommandResult { exit_code: 1, stdout, stderr }
+  })
+}
+
+test "a margin at the south pole buys what the pole's own cells allow" with scenarios {
+  stdout = """
+    margin held: 3.00 dB
+    link: 20 GHz at 30 degrees of elevation
+    availability: 99.92%
+    outage: 421 minutes a year
+
+    """
+
+  with_tool(() => {
+    expect on_grid("coast.grid", "availability -90 -45 20 3") == CommandResult { stdout }
+  })
+}
