@@ -3,7 +3,7 @@ import grants
 import system
 import ./blend { Amount, max_amount }
 import ./curve { Curve, Levels, Rarity, rarity_of }
-import ./globe { Place, surroundings }
+import ./globe { Place, has_weight, surroundings }
 import ./grid_file { GridFile, GridFiles, Shape }
 import ./site { Site }
 
@@ -68,13 +68,28 @@ pub fn Climate.site(self, place: Place) -> Site {
       and result.north_west.levels == @levels
   }
 
-  // A station is refused only for a fault in one of its own four cells.
+  // **No weight, no say.** Such a cell isn't even read.
+  claim before GridFiles.rates(_, row, column) { has_weight(@shape, place, row, column) }
+
+  // A station is refused only for a fault in a cell that has weight, and is told which.
   claim if fails {
-    around = surroundings(@shape, place)
-    was_faulty(around.north_row, around.west_column)
-      or was_faulty(around.north_row, around.east_column)
-      or was_faulty(around.south_row, around.west_column)
-      or was_faulty(around.south_row, around.east_column)
+    fails BadGrid.too_heavy(row, column) | BadGrid.out_of_order(row, column)
+      and has_weight(@shape, place, row, column)
+      and was_faulty(row, column)
+  }
+
+  // **No bad cell is passed over,** however little weight it has, as a Curve's rates never fall.
+  claim if succeeds {
+    every row in 0..@shape.rows {
+      every column in 0..@shape.columns {
+        if has_weight(@shape, place, row, column) {
+          was_read(result.north_west, row, column)
+            or was_read(result.north_east, row, column)
+            or was_read(result.south_west, row, column)
+            or was_read(result.south_east, row, column)
+        }
+      }
+    }
   }
 
   around = surroundings(@shape, place)
@@ -88,13 +103,13 @@ pub fn Climate.site(self, place: Place) -> Site {
   }
 }
 
-// The C module was asked for this row and column, and gave the curve's rates.
+// The C module was asked for this row and column, and gave the curve's rates, none too heavy.
 spec fn was_read(curve: Curve, row: Int, column: Int) -> Bool {
   any GridFiles.rates(_, asked_row, asked_column) returned rates {
     asked_row == row
       and asked_column == column
       and curve.amounts.size == rates.size
-      and every level, rate in rates { is_nearest(curve.amounts[level], rate) }
+      and every level, rate in rates { rate <= 10_000.0 and is_nearest(curve.amounts[level], rate) }
   }
 }
 
@@ -113,8 +128,15 @@ spec fn is_nearest(amount: Amount, mm_per_hour: F64) -> Bool {
 
 fn Climate.cell(self, row: Size, column: Size) -> Curve {
   proved require row < @shape.rows and column < @shape.columns
+  claim before GridFiles.rates(_, asked_row, asked_column) {
+    asked_row == row and asked_column == column
+  }
+
   claim if succeeds { result.levels == @levels and was_read(result, row, column) }
   claim if fails { was_faulty(row, column) }
+  claim if fails {
+    fails BadGrid.too_heavy(row, column) or fails BadGrid.out_of_order(row, column)
+  }
 
   rates = @file.rates(row, column)
   amounts = rates.map(rate => thousandths(rate) else fail BadGrid.too_heavy(row, column))

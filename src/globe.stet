@@ -44,6 +44,17 @@ fn wrap(angle: Int) -> Longitude {
 
 pub fn Place.degrees_from_equator(self) -> F64 { F64(@latitude.abs()) / F64(degree) }
 
+// A cell counts in a place's blend if it's less than a row away, and less than a column away going
+// the short way round. On these scales, columns are a full turn apart, and rows are half a turn.
+pub spec fn has_weight(shape: Shape, place: Place, row: Int, column: Int) -> Bool {
+  down = ((90 * degree - place.latitude) * (shape.rows - 1) - row * half_turn).abs()
+  across = ((place.longitude + 180 * degree) * shape.columns - column * full_turn).abs()
+  0 <= row < shape.rows
+    and 0 <= column < shape.columns
+    and down < half_turn
+    and min(across, shape.columns * full_turn - across) < full_turn
+}
+
 // The rows and the columns on either side of a place, and where it lies between them.
 pub data Surroundings {
   north_row: Size,
