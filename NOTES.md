@@ -25,6 +25,8 @@ None.
     than the margin without it.
 13. Without `--step`, every answer is the one for a step of 0.01, which rounds nothing further.
 14. A row whose elevation is empty gets figures only if I gave `--elevation`.
+15. A cell with no weight at my station never changes my answer or refuses it, once the grid has
+    loaded. A bad cell with any weight always refuses it.
 
 ## Other rules
 - The fade model is ITU-R P.838-3 for the loss per kilometre, and the Simple Attenuation Model for
@@ -53,9 +55,11 @@ None.
   alike refuse the file.
 - One negative or non-finite rate refuses the whole file. A rate too large for a 32-bit float counts
   as not finite, and -0 counts as 0.
-- A cell whose rates fall as the rain gets rarer, or that has one above 10,000 mm/h (a code for "no
-  data"), refuses only the stations that have it among their four. Messages count rows and columns
-  from 1.
+- A cell is bad if its rates, once rounded, fall as the rain gets rarer, or if it has one above
+  10,000 mm/h (a code for "no data"). Messages count rows and columns from 1.
+- A station is exactly on a row or a column only if its rounded place is. So none is on a line that
+  lies between two millionths of a degree, as most do in a grid of seven columns. A pole is a row
+  like any other, so the longitude still decides which of its cells have weight.
 - `--grid` is a file's name, with no slash.
 - The freezing level is 4.8 km within 30° of the equator, and falls to 0.8 km at 70°. It's held
   there up to the poles, where the model would have rain cost nothing.

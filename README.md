@@ -89,8 +89,10 @@ Rows are evenly spaced from the north pole to the south pole, and include both. 
 spaced eastward from 180° W, which isn't repeated as 180° E. Each cell's line has the rate in mm/h
 that's exceeded for each of the `percents` of the year, from the commonest to the rarest.
 
-Only a rate above 10,000 mm/h means "no data", and a station with such a cell among its four is
-refused. **Codes such as 999.9 and 9999 count as rain, so replace them first.**
+Only a rate above 10,000 mm/h means "no data". **Codes such as 999.9 and 9999 count as rain, so
+replace them first.** Such a cell, or one whose rates fall, refuses each station that it has any
+weight for. A station exactly on a row or a column depends only on the cells along it, and one
+exactly on a cell only on that cell. "Exactly" is after rounding to a millionth of a degree.
 
 ## How the margin is worked out
 Each of the four cells around the station is read at the target, linearly in the logarithm of the
@@ -117,6 +119,11 @@ unless a rule says otherwise.
 
 **The rain rate**
 - A station's four cells are the ones around it, and the column east of the last is the first.
+  On a row or a column, the cells along it stand on both sides.
+- A cell has weight if it's less than one row and one column from your station. No other cell's
+  rates are fetched for it, so no other can change your answer or refuse it.
+- You get figures only if no cell that has weight has a rate above 10,000 mm/h, or rates that fall
+  once they're rounded to 0.001 mm/h.
 - The grid's size, percentages and rates are those that the C module gave, with rates to the nearest
   0.001 mm/h.
 - A cell's rate at your target is on the straight line between the percentages on either side,
@@ -130,8 +137,9 @@ unless a rule says otherwise.
 **The margin that you need**
 - The rate and the margin are for your own place, target, link and step. The margin depends only on
   that rate, the step and the link's frequency, elevation and latitude.
-- Once the grid has loaded, valid values are refused only if it doesn't reach your target, or one of
-  your four cells has a rate that's above 10,000 mm/h or lower than the one before.
+- Once the grid has loaded, valid values are refused only if it doesn't reach your target, or a cell
+  that has weight has a rate that's above 10,000 mm/h or lower than the one before. The refusal then
+  has that cell's row and column.
 - A stricter target never gets a smaller margin, **whatever the fade model.** A faulty model could
   fail a check below and give no margin, but never two out of order.
 - A margin is the smallest multiple of the step that's no less than the margin for a step of 0.01,

@@ -55,7 +55,8 @@ pub spec fn has_weight(shape: Shape, place: Place, row: Int, column: Int) -> Boo
     and min(across, shape.columns * full_turn - across) < full_turn
 }
 
-// The rows and the columns on either side of a place, and where it lies between them.
+// The rows and the columns on either side of a place, and where it lies between them. A place
+// that's exactly on a row or a column has that one on both sides, since the next has no weight.
 pub data Surroundings {
   north_row: Size,
   south_row: Size,
@@ -68,9 +69,15 @@ pub data Surroundings {
 pub fn surroundings(shape: Shape, place: Place) -> Surroundings {
   // **True neighbours.** One step east of the last column is the first column.
   claim result.west_column < shape.columns
-  claim result.east_column
-    == if result.west_column == shape.columns - 1 { 0 } else { result.west_column + 1 }
-  claim result.south_row == result.north_row + 1 and result.south_row < shape.rows
+  claim if result.eastward.part > 0 {
+    result.east_column
+      == if result.west_column == shape.columns - 1 { 0 } else { result.west_column + 1 }
+  } else {
+    result.east_column == result.west_column
+  }
+
+  claim result.south_row == result.north_row + if result.southward.part > 0 { 1 } else { 0 }
+  claim result.south_row < shape.rows
 
   // Going that far from the north-west cell leads exactly to the place.
   claim result.eastward.whole == 360 * degree and result.southward.whole == 180 * degree
@@ -82,16 +89,12 @@ pub fn surroundings(shape: Shape, place: Place) -> Surroundings {
   // On these scales, columns are a full turn apart, and rows are half a turn.
   east = (place.longitude + half_turn) * shape.columns
   south = (90 * degree - place.latitude) * (shape.rows - 1)
-  west_column = east / full_turn
-
-  // The south pole has no row below it, so it's at the far end of the last gap.
-  north_row = min(south / half_turn, shape.rows - 2)
   Surroundings {
-    north_row,
-    south_row: north_row + 1,
-    west_column,
-    east_column: (west_column + 1) % shape.columns,
-    southward: Fraction { part: u32(south - north_row * half_turn), whole: half_turn },
+    north_row: south / half_turn,
+    south_row: south.ceil_div(half_turn),
+    west_column: east / full_turn,
+    east_column: east.ceil_div(full_turn) % shape.columns,
+    southward: Fraction { part: u32(south % half_turn), whole: half_turn },
     eastward: Fraction { part: u32(east % full_turn), whole: full_turn },
   }
 }

@@ -14,10 +14,12 @@ fn rows_around(latitude: Str) -> (Int, Int) {
 expect columns_around("10") == (2, 3)
 expect columns_around("179.999999") == (3, 0)
 expect columns_around("-179.999999") == (0, 1)
-expect columns_around("180") == (0, 1)
-expect rows_around("90") == (0, 1)
+expect columns_around("180") == (0, 0)
+expect columns_around("90") == (3, 3)
+expect rows_around("90") == (0, 0)
+expect rows_around("0") == (1, 1)
 expect rows_around("-0.1") == (1, 2)
-expect rows_around("-90") == (1, 2)
+expect rows_around("-90") == (2, 2)
 
 expect Place.parse("-18.1416", "178.4419")
   == Place { latitude: -18_141_600, longitude: 178_441_900 }

@@ -1,6 +1,7 @@
 #!/usr/bin/env python3
 """Compares the built program with a plain model on random grids, and checks the rules in NOTES.md
 on what it prints."""
+import itertools
 import math
 import os
 import random
@@ -35,9 +36,8 @@ def power_law(ghz):
     return (k_h + k_v) / 2, (k_h * alpha_h + k_v * alpha_v) / (k_h + k_v)
 
 
-def run(grid, percents, stations):
-    """Returns a (rate, margin) for each (latitude, longitude, GHz, basis points, elevation), or
-    None if it was refused."""
+def batch(grid, percents, stations):
+    """Each station is a (latitude, longitude, GHz, basis points, elevation)."""
     with open("random.grid", "w") as file:
         print(f"rows {len(grid)}\ncolumns {len(grid[0])}\npercents", *percents, file=file)
         for row in grid:
@@ -48,7 +48,12 @@ def run(grid, percents, stations):
     lines += [f"x,{lat},{lon},{ghz},{points / 100}%,{up}" for lat, lon, ghz, points, up in stations]
     command = [os.environ["PROGRAM"], "--grids", ".", "--grid", "random.grid", "batch"]
     table = "\n".join(lines) + "\n"
-    done = subprocess.run(command, input=table, text=True, capture_output=True)
+    return subprocess.run(command, input=table, text=True, capture_output=True)
+
+
+def run(grid, percents, stations):
+    """Returns a (rate, margin) for each station, or None if it was refused."""
+    done = batch(grid, percents, stations)
     rows = done.stdout.splitlines()[1:]
     answers = [None if row == "x,," else tuple(map(float, row.split(",")[1:])) for row in rows]
 
@@ -123,6 +128,33 @@ def check_other_percents(answered):
     assert run([row, row], [0.01], moved) == [answer for _, answer in answered]
 
 
+def check_bad_cells(rows, columns):
+    """Spoils each cell in turn, for stations on, between and a millionth off the rows and columns.
+    It has to refuse those that it has weight for, by name, and change nothing for the rest."""
+    def near(gap, count):
+        halves = [i * gap / 2 for i in range(2 * count + 1)]
+        return [at + off for at in halves for off in [0, -1e-6, 1e-6, 4e-7]]
+
+    lats = [90 - down for down in near(180 / (rows - 1), rows - 1) if 0 <= down <= 180]
+    lons = [across - 180 for across in near(360 / columns, columns)]
+    stations = [(lat, lon, 20, 9950, 30) for lat in lats for lon in lons]
+    grid = [[[1 + r, 20 + 9 * c] for c in range(columns)] for r in range(rows)]
+    whole = batch(grid, [1, 0.1], stations).stdout.splitlines()[1:]
+    for r, c in itertools.product(range(rows), range(columns)):
+        good, grid[r][c] = grid[r][c], rng.choice([[1, 99999], [5, 4]])
+        refused = [
+            i for i, (lat, lon, *_) in enumerate(stations)
+            if any(cell is grid[r][c] for _, cell in near_cells(grid, round(lat, 6), round(lon, 6)))
+        ]
+        done = batch(grid, [1, 0.1], stations)
+        expected = ["x,," if i in refused else row for i, row in enumerate(whole)]
+        assert done.stdout.splitlines()[1:] == expected, (rows, columns, r, c)
+        assert [line.split(" has ")[0] for line in done.stderr.splitlines()] == [
+            f"rainfade: line {i + 2}: the cell in row {r + 1}, column {c + 1}" for i in refused
+        ], (rows, columns, r, c)
+        grid[r][c] = good
+
+
 def random_link():
     """Returns a frequency and an elevation. The model only dips on paths below 6 degrees."""
     anywhere = round(10 ** rng.uniform(0, 3), 3)
@@ -180,3 +212,7 @@ for rows, columns in [(2, 2), (3, 4), (8, 7), (19, 36)]:
 odd_percents = [[0.01], [100], [100, 1e-9], [0.11, 0.1, 0.09]]
 for percents in odd_percents + [random_percents() for _ in range(12)]:
     check_grid(rng.randrange(2, 20), rng.randrange(2, 20), percents, 200)
+
+# With 8 rows or 7 columns, most of them lie between two millionths of a degree.
+for rows, columns in [(2, 2), (3, 4), (8, 2), (2, 7)]:
+    check_bad_cells(rows, columns)
