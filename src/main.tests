@@ -711,3 +711,25 @@ test "a margin at the south pole buys what the pole's own cells allow" with scen
     expect on_grid("coast.grid", "availability -90 -45 20 3") == CommandResult { stdout }
   })
 }
+
+test "a name keeps the spaces inside its quotes, and no others" with scenarios {
+  lines = [
+    header,
+    `" Dish, east ",0,0,20,99.9%`,
+    `  "Dish, west  "  ,0,0," 20 ",99.9%`,
+    `  Suva  ,0,0,20,99.9%`,
+    `" Apia",0,0,20,99.9%`,
+  ]
+  stdout = """
+    {report_header}
+    " Dish, east ",24.000,20.85
+    "Dish, west  ",24.000,20.85
+    Suva,24.000,20.85
+    " Apia",24.000,20.85
+
+    """
+
+  with_tool(() => {
+    expect batch_of("--grid even.grid", lines) == CommandResult { stdout }
+  })
+}
