@@ -1,4 +1,5 @@
 // These tests run the real main, with the real C module.
+import csv
 import server/scenarios { CommandResult, run_command }
 
 fn with_tool(scene: fn()) { scenarios.run(main, autostart: false, scene) }
@@ -731,5 +732,62 @@ test "a name keeps the spaces inside its quotes, and no others" with scenarios {
 
   with_tool(() => {
     expect batch_of("--grid even.grid", lines) == CommandResult { stdout }
+  })
+}
+
+table NamePiece   | text: Str {
+  letter          | "é"
+  space           | " "
+  tab             | "\t"
+  comma           | ","
+  quote           | "\""
+  lf              | "\n"
+  cr              | "\r"
+  byte_order_mark | "\u{feff}"
+}
+
+// How a row is written. A name that can't do without its quotes has them anyway.
+data NamedRow {
+  name: List<NamePiece>,
+  is_quoted: Bool,
+  is_padded: Bool,
+  follows_blank_line: Bool,
+  latitude_has_quotes: Bool,
+}
+
+test "a quoted name reads back exactly, and a bare one without its outer spaces" (
+  rows: List<NamedRow>,
+  is_name_first: Bool,
+  has_cr: Bool,
+) with scenarios {
+  ending = if has_cr { "\r\n" } else { "\n" }
+  columns = if is_name_first { "name,latitude" } else { "latitude,name" }
+  var input = "{columns},longitude,ghz,availability{ending}", names: List<Text> = ["name"]
+  for row in rows {
+    name = row.name.map(piece => piece.text).join("")
+    is_quoted = row.is_quoted or row.name.any(piece => piece is :comma | :quote | :lf | :cr)
+    names.push(if is_quoted { name } else { name.trim() })
+
+    padding = if row.is_padded { " \t" } else { "" }
+    written = if is_quoted { "\"{name.replace("\"", "\"\"")}\"" } else { name }
+    cell = "{padding}{written}{padding}"
+
+    // This one is a bad value, but the name has to be found beyond it.
+    latitude = if row.latitude_has_quotes { "\"0,\n\"\"\"" } else { "0" }
+    if row.follows_blank_line { input += ending }
+    input += if is_name_first { "{cell},{latitude}" } else { "{latitude},{cell}" }
+    input += ",180,20,99%{ending}"
+  }
+
+  with_tool(() => {
+    output = run_batch("", input).stdout
+    expect csv.rows(output, ',').map(cells => cells[0]) == names
+
+    // This program reads them back too, though it ignores the spaces around a bare name.
+    again = output
+      .replace(report_header, header)
+      .replace(",10.000,9.44\n", ",0,180,20,99%\n")
+      .replace(",,\n", ",,,,\n")
+    expect csv.rows(run_batch("", again).stdout, ',').map(cells => cells[0]) == names
   })
 }
