@@ -27,6 +27,7 @@ None.
 14. A row whose elevation is empty gets figures only if I gave `--elevation`.
 15. A cell with no weight at my station never changes my answer or refuses it, once the grid has
     loaded. A bad cell with any weight always refuses it.
+16. A quoted name reads back from the output exactly as I wrote it.
 
 ## Other rules
 - The fade model is ITU-R P.838-3 for the loss per kilometre, and the Simple Attenuation Model for
@@ -63,15 +64,17 @@ None.
 - `--grid` is a file's name, with no slash.
 - The freezing level is 4.8 km within 30° of the equator, and falls to 0.8 km at 70°. It's held
   there up to the poles, where the model would have rain cost nothing.
-- A batch's column names may be in any order and case, and spaces around cells are ignored. An
-  unknown column or a malformed row refuses the whole batch. Empty lines are skipped, but a line of
-  only spaces is a malformed row.
+- A batch's column names may be in any order and case, and spaces and tabs around values are
+  ignored, except inside a name's quotes. An unknown column or a malformed row refuses the whole
+  batch. Empty lines are skipped, but a line of only spaces is a malformed row.
 - An elevation cell of only spaces and tabs is empty, even in quotes. A row's elevation is checked
   before its other values.
 - In an audit, an empty availability is a bad value, as an empty margin is. A row gets one line on
   standard error for its first bad value or grid cell, or else one for each half that's empty.
 - The warning that a row may be cut short comes after any other lines on standard error. Like them,
   it gives the line that the row starts on. A list that ends between a CR and its LF is malformed.
-- A batch's names are copied unchanged, even one that a spreadsheet would run as a formula.
+- A batch's names are copied unchanged, even one that a spreadsheet would run as a formula. In
+  the output, a name has quotes only if it needs them, as one that starts or ends with a space or a
+  tab does.
 - If the output can't be written, `batch` exits with 1. `station` and `availability` exit with 101,
   or with 141 if it's a closed pipe.

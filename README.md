@@ -46,7 +46,8 @@ an eighth of a degree, with four million cells, 100,000 stations take about 6 se
 takes 85 MB.
 
 With no elevation column, every row has `--elevation`, or else 30 degrees. If there is one, an empty
-cell in it is a bad value unless you give `--elevation`, whose value it then takes.
+cell in it is a bad value unless you give `--elevation`, whose value it then takes. Everything
+between a name's quotes is kept, including spaces and tabs.
 
     $ tmp/main --grids grids --grid sample.grid batch < examples/stations.csv
     name,rain_mm_per_hour,margin_db

@@ -69,15 +69,19 @@ pub fn report(climate: Climate, input: Str, given_elevation: Elevation?, step: S
     fallback_elevation = usual_elevation
   }
 
-  var output = csv.Writer.for_programs(',', line_ending: :lf), last_line: Size? = none
-  output.write_row(["name"] + layout.headings())
+  name_column = rows.names.find("name") else panic("every layout has a name")
+  quoted_names = rows_with_quotes(strict_csv, name_column)
+  var output = "", last_line: Size? = none
+  add_row(edit output, "name", layout.headings())
   while rows.next() {
     row = rows.decode<Row>(options)
     figures = row.figures(layout, climate, fallback_elevation, step) catch e {
       Figures.refused(layout.headings(), "{e}")
     }
 
-    output.write_row([row.name] + figures.cells)
+    // Decoding trims every cell, even inside its quotes.
+    name = if quoted_names.has(rows.row_number) { rows.row[name_column] } else { row.name }
+    add_row(edit output, name, figures.cells)
     for problem in figures.problems { problems.push("line {rows.line}: {problem}") }
     last_line = rows.line
   }
@@ -88,7 +92,38 @@ pub fn report(climate: Climate, input: Str, given_elevation: Elevation?, step: S
     warning = "line {line}: this row has no line ending, and may be cut short"
   }
 
-  Report { table: output.take_text(), problems, warning }
+  Report { table: output, problems, warning }
+}
+
+// Finds the rows whose cell in this column is in quotes, which the reader doesn't say. They're
+// numbered as in `csv.Reader.row_number`.
+fn rows_with_quotes(strict_csv: Str, wanted_column: Size) -> Set<Int> {
+  var found = Set<Int>(), row = 1, column = 0, is_in_quotes = false
+  for byte in strict_csv.bytes {
+    match byte {
+      '"' => {
+        is_in_quotes = not is_in_quotes
+        if column == wanted_column { found.add(row) }
+      }
+      ',' if not is_in_quotes => column += 1
+      '\n' if not is_in_quotes => (row, column) = (row + 1, 0)
+      else => {}
+    }
+  }
+
+  found
+}
+
+const blanks = ascii_set(" \t")
+
+// The library doesn't quote a cell for its outer spaces, which a reader like ours would drop.
+fn add_row(edit output: Text, name: Str, cells: [Text]) {
+  if name.trim_chars(blanks) == name {
+    csv.add_exact_row(edit output, [Text(name)] + cells, ',', :lf)
+  } else {
+    output.add("\"{name.replace("\"", "\"\"")}\",")
+    csv.add_exact_row(edit output, cells, ',', :lf)
+  }
 }
 
 // Cells of a row's output, and the reasons for any that are empty.

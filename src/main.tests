@@ -762,7 +762,7 @@ test "a quoted name reads back exactly, and a bare one without its outer spaces"
 ) with scenarios {
   ending = if has_cr { "\r\n" } else { "\n" }
   columns = if is_name_first { "name,latitude" } else { "latitude,name" }
-  var input = "{columns},longitude,ghz,availability{ending}", names: List<Text> = ["name"]
+  var input = "{columns},longitude,ghz,availability,margin{ending}", names: List<Text> = ["name"]
   for row in rows {
     name = row.name.map(piece => piece.text).join("")
     is_quoted = row.is_quoted or row.name.any(piece => piece is :comma | :quote | :lf | :cr)
@@ -776,7 +776,7 @@ test "a quoted name reads back exactly, and a bare one without its outer spaces"
     latitude = if row.latitude_has_quotes { "\"0,\n\"\"\"" } else { "0" }
     if row.follows_blank_line { input += ending }
     input += if is_name_first { "{cell},{latitude}" } else { "{latitude},{cell}" }
-    input += ",180,20,99%{ending}"
+    input += ",180,20,99%,20{ending}"
   }
 
   with_tool(() => {
@@ -784,10 +784,8 @@ test "a quoted name reads back exactly, and a bare one without its outer spaces"
     expect csv.rows(output, ',').map(cells => cells[0]) == names
 
     // This program reads them back too, though it ignores the spaces around a bare name.
-    again = output
-      .replace(report_header, header)
-      .replace(",10.000,9.44\n", ",0,180,20,99%\n")
-      .replace(",,\n", ",,,,\n")
+    // An audit's output has seven columns, as its input may.
+    again = output.replace(audit_header, "{header},margin,elevation")
     expect csv.rows(run_batch("", again).stdout, ',').map(cells => cells[0]) == names
   })
 }
