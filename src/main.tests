@@ -789,3 +789,12 @@ test "a quoted name reads back exactly, and a bare one without its outer spaces"
     expect csv.rows(run_batch("", again).stdout, ',').map(cells => cells[0]) == names
   })
 }
+
+test "a grid may start with a byte order mark, but its second line may not" with scenarios {
+  with_tool(() => {
+    expect on_grid("marked.grid", "station 0 0 20 99.9%")
+      == reported("99.90", 20, 30, "24.000", "20.85")
+    expect on_grid("marked-twice.grid", "station 0 0 20 99.9%")
+      == refused(1, "marked-twice.grid: line 2: expected `columns` and a count of 1 or more")
+  })
+}
