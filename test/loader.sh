@@ -4,6 +4,7 @@ set -e
 mkdir grids
 head='rows 2\ncolumns 1\npercents 1 0.01\n'
 cells='1 10\n1 10\n'
+mark='\357\273\277'
 
 query() { "$PROGRAM" --grids grids --grid "$1" station 0 0 20 99.99%; }
 
@@ -18,10 +19,12 @@ refused() {
   fi
 }
 
-# damaged CONTENTS MESSAGE
+# damaged CONTENTS MESSAGE, which is the same after a byte order mark
 damaged() {
-  printf "$1" > grids/damaged
-  refused damaged "$2"
+  for start in '' "$mark"; do
+    printf "$start$1" > grids/damaged
+    refused damaged "$2"
+  done
 }
 
 bad_rows='line 1: expected `rows` and a count of 2 or more'
@@ -52,6 +55,24 @@ refused . 'Is a directory'
 printf '# rain\r\nrows 2\r\ncolumns\t1\r\npercents 1 0.01\r\n\r\n-0 1e1 # pole\r\n1 10\r\nend' > grids/good
 query good > out
 grep -qx 'rain rate: 10.000 mm/h' out
+
+# One byte order mark at the very start changes nothing, whatever the first line is.
+for first in '' '\n' '\r\n' ' \t' '# rain\n' "# $mark\n"; do
+  printf "$mark$first$head${cells}end\n" > grids/marked
+  query marked | cmp - out
+done
+
+# A second mark, or part of one, isn't ignored. Nor is one at any later byte.
+for start in "$mark$mark" '\357' '\357\273' '\357\273\276' '\377\376'; do
+  printf "$start$head${cells}end\n" > grids/marked
+  refused marked "$bad_rows"
+done
+printf "$head${cells}end\n" > plain
+for size in $(seq "$(wc -c < plain)"); do
+  { head -c "$size" plain; printf "$mark"; tail -c "+$((size + 1))" plain; } > grids/marked
+  line=$(($(head -c "$size" plain | wc -l) + 1))
+  query marked 2>&1 | grep -q "^rainfade: marked: line $line: "
+done
 
 # The same file can't be reached outside the granted folder.
 cp grids/good outside
