@@ -88,7 +88,8 @@ changes neither the table nor the exit code. **A cut between rows can't be notic
 
 Rows are evenly spaced from the north pole to the south pole, and include both. Columns are evenly
 spaced eastward from 180° W, which isn't repeated as 180° E. Each cell's line has the rate in mm/h
-that's exceeded for each of the `percents` of the year, from the commonest to the rarest.
+that's exceeded for each of the `percents` of the year, from the commonest to the rarest. One
+UTF-8 byte order mark at the very start of the file is ignored.
 
 Only a rate above 10,000 mm/h means "no data". **Codes such as 999.9 and 9999 count as rain, so
 replace them first.** Such a cell, or one whose rates fall, refuses each station that it has any

@@ -73,6 +73,9 @@ static int read_line(reader *in)
     }
     in->text[size] = '\0';
     in->at = in->text;
+
+    /* Some editors begin a file with UTF-8's byte order mark, and hide it. */
+    if (in->line == 1 && strncmp(in->at, "\xEF\xBB\xBF", 3) == 0) in->at += 3;
     return ferror(in->file) ? refuse_with_errno(in) : 1;
 }
 
