@@ -45,10 +45,6 @@ longitude, ghz, availability and optionally elevation. One `--step` serves every
 an eighth of a degree, with four million cells, 100,000 stations take about 6 seconds, and the grid
 takes 85 MB.
 
-With no elevation column, every row has `--elevation`, or else 30 degrees. If there is one, an empty
-cell in it is a bad value unless you give `--elevation`, whose value it then takes. Everything
-between a name's quotes is kept, including spaces and tabs.
-
     $ tmp/main --grids grids --grid sample.grid batch < examples/stations.csv
     name,rain_mm_per_hour,margin_db
     Suva,42.297,34.47
@@ -64,6 +60,10 @@ The spare is your margin less the one that's needed, so it's negative where you'
     Suva,42.297,34.47,99.85%,no,789,-14.47
     Apia,45.207,25.89,99.96%,no,211,4.11
     Goonhilly,27.125,6.39,99.99%,yes,53,1.61
+
+With no elevation column, every row has `--elevation`, or else 30 degrees. If there is one, an empty
+cell in it is a bad value unless you give `--elevation`, whose value it then takes. Everything
+between a name's quotes is kept, including spaces and tabs.
 
 A bad value or grid cell empties all of a row's figures. A target beyond the grid empties only the
 rain rate, margin_db and the spare, and a margin that buys nothing only the three for what it buys.
@@ -93,8 +93,9 @@ UTF-8 byte order mark at the very start of the file is ignored.
 
 Only a rate above 10,000 mm/h means "no data". **Codes such as 999.9 and 9999 count as rain, so
 replace them first.** Such a cell, or one whose rates fall, refuses each station that it has any
-weight for. A station exactly on a row or a column depends only on the cells along it, and one
-exactly on a cell only on that cell. "Exactly" is after rounding to a millionth of a degree.
+weight for, and the message names it. A station exactly on a row or a column depends only on the
+cells along it, and one exactly on a cell only on that cell. "Exactly" is after rounding the place
+to a millionth of a degree.
 
 ## How the margin is worked out
 Each of the four cells around the station is read at the target, linearly in the logarithm of the
@@ -140,8 +141,7 @@ unless a rule says otherwise.
 - The rate and the margin are for your own place, target, link and step. The margin depends only on
   that rate, the step and the link's frequency, elevation and latitude.
 - Once the grid has loaded, valid values are refused only if it doesn't reach your target, or a cell
-  that has weight has a rate that's above 10,000 mm/h or lower than the one before. The refusal then
-  has that cell's row and column.
+  that has weight has a rate that's above 10,000 mm/h or lower than the one before.
 - A stricter target never gets a smaller margin, **whatever the fade model.** A faulty model could
   fail a check below and give no margin, but never two out of order.
 - A margin is the smallest multiple of the step that's no less than the margin for a step of 0.01,
@@ -177,7 +177,8 @@ a failure would stop the program. No margin can be given without passing them, w
 - The logarithm that places a target among the grid's percentages. It decides where on the line a
   rate is read, which rain is commoner than your target, and whether the grid reaches that target.
 - The command line, the CSV and the printing. That includes reading an elevation, and giving each
-  command and row the right elevation and step, or their defaults.
+  command and row the right elevation and step, or their defaults. It also includes refusing an
+  empty elevation, warning of a cut row, keeping a quoted name, and which bad cell a message names.
 - That a longitude is the one that you wrote, less whole turns.
 - Reading a held margin that has more than two decimals.
 

@@ -1,4 +1,6 @@
 # Reviews
+The owner has settled all eleven points below. Points 8 to 11 were fixed, and so was the refusal of
+a grid with a byte order mark. The rest stay as they are.
 
 ## 2027-01-07, at 4502d6d
 **No bug was found.**
