@@ -798,3 +798,156 @@ test "a grid may start with a byte order mark, but its second line may not" with
       == refused(1, "marked-twice.grid: line 2: expected `columns` and a count of 1 or more")
   })
 }
+
+test "a name has quotes in the output only if it needs them, even in a refused row" with scenarios {
+  rows = [
+    "\u{feff}GHz, Availability ,\"Latitude\",LONGITUDE,Name",
+    `20,99.9%,0,0,"The ""big"" dish"`,
+    "",
+    "20,99.9%,\"0\",0,\"North\nroof\"",
+    "20,99.9%,0,0,\"\tApia\"",
+    `20,99.9%,0,0,"plain"`,
+    `20,99.9%,91,0," off Earth "`,
+    "20,99.9%,0,0, =A1 ",
+  ]
+  stdout = """
+    {report_header}
+    "The ""big"" dish",24.000,20.85
+    "North
+    roof",24.000,20.85
+    "\tApia",24.000,20.85
+    plain,24.000,20.85
+    " off Earth ",,
+    =A1,24.000,20.85
+
+    """
+
+  stderr = "rainfade: line 8: the latitude must be a number of degrees from -90 to 90\n"
+  input = "{rows.join("\r\n")}\r\n"
+  with_tool(() => {
+    expect run_command("--grids testdata/grids --grid even.grid batch", input: input)
+      == CommandResult { exit_code: 1, stdout, stderr }
+  })
+}
+
+test "a target needs its % sign only where it could be a fraction" with scenarios {
+  lines = [
+    header,
+    "bare,0,0,20,99.950",
+    "fraction,0,0,20,0.99",
+    "small,0,0,20,0.99%",
+    "zero,0,0,20,0",
+    "one,0,0,20,1",
+    "over,0,0,20,100.01%",
+    "under,0,0,20,-0.01%",
+  ]
+  stdout = """
+    {report_header}
+    bare,37.848,31.25
+    fraction,,
+    small,4.000,3.71
+    zero,4.000,3.71
+    one,,
+    over,,
+    under,,
+
+    """
+
+  stderr = """
+    rainfade: line 3: an availability of 1 or less needs its % sign, since it could be a fraction
+    rainfade: line 6: an availability of 1 or less needs its % sign, since it could be a fraction
+    rainfade: line 7: the availability must be from 0% to 100%
+    rainfade: line 8: the availability must be from 0% to 100%
+
+    """
+
+  with_tool(() => {
+    expect batch_of("--grid even.grid", lines) == CommandResult { exit_code: 1, stdout, stderr }
+  })
+}
+
+test "a link is answered up to the limits of the model, and refused beyond them" with scenarios {
+  lines = [
+    "{header},elevation",
+    "1 GHz,0,0,1,99.9%,30",
+    "1000 GHz,0,0,1000,99.9%,30",
+    "overhead,0,0,20,99.9%,90",
+    "30 N,30,0,20,99.9%,30",
+    "50 S,-50,0,20,99.9%,30",
+    "70 N,70,0,20,99.9%,30",
+    "pole,90,540,20,99.9%,30",
+    "0.9 GHz,0,0,0.9,99.9%,30",
+    "too low,0,0,20,99.9%,4.9",
+  ]
+  stdout = """
+    {report_header}
+    1 GHz,24.000,0.01
+    1000 GHz,24.000,97.20
+    overhead,24.000,12.44
+    30 N,24.000,20.85
+    50 S,24.000,13.68
+    70 N,24.000,5.44
+    pole,24.000,5.44
+    0.9 GHz,,
+    too low,,
+
+    """
+
+  stderr = """
+    rainfade: line 9: the frequency must be a number of GHz from 1 to 1000
+    rainfade: line 10: the elevation must be a number of degrees from 5 to 90
+
+    """
+
+  with_tool(() => {
+    expect batch_of("--grid even.grid --elevation 45", lines)
+      == CommandResult { exit_code: 1, stdout, stderr }
+  })
+}
+
+test "with a step, each half of an audit still stands alone" with scenarios {
+  lines = [
+    "{header},margin",
+    "between,-18.14,178.44,20,99.85%,16.9",
+    "whole,-18.14,178.44,20,99.85%,17",
+    "thin,-18.14,178.44,20,99%,3.9",
+    "perfect,-18.14,178.44,20,100%,90",
+  ]
+  stdout = """
+    {audit_header}
+    between,25.324,17.00,99.83%,no,895,-0.10
+    whole,25.324,17.00,99.85%,no,789,0.00
+    thin,5.021,4.00,,,,-0.10
+    perfect,,,99.99%,yes,53,
+
+    """
+
+  stderr = """
+    rainfade: line 4: the margin buys no availability here, as that takes at least 4.00 dB
+    rainfade: line 5: no margin can be given, as the grid stops at 0.001% of the year
+
+    """
+
+  with_tool(() => {
+    expect batch_of("--grid pacific.grid --elevation 45 --step 1", lines)
+      == CommandResult { exit_code: 1, stdout, stderr }
+  })
+}
+
+test "a misspelled column is refused, with the names that are allowed" with scenarios {
+  rule = "the columns must be name, latitude, longitude, ghz, availability or margin or both, and optionally elevation"
+  with_tool(() => {
+    expect batch_of("--grid even.grid", ["{header},elevaton", "A,0,0,20,99.9%,10"])
+      == refused(2, rule)
+  })
+}
+
+test "a negative rate refuses the whole grid, but a bad place is told first" with scenarios {
+  with_tool(() => {
+    // The rate is at the other pole.
+    expect on_grid("negative.grid", "station 90 0 20 99.9%")
+      == refused(1, "negative.grid: line 5: a rate is negative or not finite")
+    expect on_grid("negative.grid", "station 91 0 20 99.9%")
+      == refused(2, "the latitude must be a number of degrees from -90 to 90")
+  })
+}
