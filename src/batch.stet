@@ -3,9 +3,10 @@ import csv
 import ./attenuation { Elevation }
 import ./availability
 import ./climate { Climate }
+import ./elevations
 import ./held
 import ./purchase { Purchase }
-import ./query { Answer, Audit, BadQuery, NoMargin, Query, Station, usual_elevation }
+import ./query { Answer, Audit, BadQuery, NoMargin, Query, Station }
 import ./steps { Step }
 
 // The cells stay as text, so that a bad one spoils only its own row.
@@ -16,7 +17,6 @@ data Row {
   ghz: Text,
   availability: Text = "",
   margin: Text = "",
-  elevation: Text?,
 }
 
 Row is csv.Csv
@@ -58,16 +58,7 @@ pub fn report(climate: Climate, input: Str, given_elevation: Elevation?, step: S
   var rows = csv.named_reader(strict_csv, ','), problems = List<LogLine>()
   rows.rename_columns(name => name.trim().lower_ascii())
   layout = Layout.of_header(rows.names)
-  options = csv.RecordOptions {
-    allow_missing: ["availability", "margin", "elevation"],
-    trim_cells: true,
-  }
-
-  // An empty cell may have been forgotten, so only an elevation that was given can stand in for it.
-  var fallback_elevation = given_elevation
-  if given_elevation is none and not rows.names.has("elevation") {
-    fallback_elevation = usual_elevation
-  }
+  options = csv.RecordOptions { allow_missing: ["availability", "margin"], trim_cells: true }
 
   name_column = rows.names.find("name") else panic("every layout has a name")
   quoted_names = rows_with_quotes(strict_csv, name_column)
@@ -75,7 +66,8 @@ pub fn report(climate: Climate, input: Str, given_elevation: Elevation?, step: S
   add_row(edit output, "name", layout.headings())
   while rows.next() {
     row = rows.decode<Row>(options)
-    figures = row.figures(layout, climate, fallback_elevation, step) catch e {
+    elevation_cell = rows.get("elevation").map(cell => cell.trim_chars(blanks))
+    figures = row.figures(layout, climate, elevation_cell, given_elevation, step) catch e {
       Figures.refused(layout.headings(), "{e}")
     }
 
@@ -169,16 +161,11 @@ fn Row.figures(
   self,
   layout: Layout,
   climate: Climate,
-  fallback_elevation: Elevation?,
+  elevation_cell: Str?,
+  given_elevation: Elevation?,
   step: Step,
 ) -> Figures {
-  elevation = match @elevation {
-    some(text) => query.parse_elevation(text)
-    none => fallback_elevation else fail BadQuery {
-      message: "the elevation cell is empty, so fill in the elevation or give --elevation",
-    }
-  }
-
+  elevation = elevations.of_row(elevation_cell, given_elevation)
   station = Station.parse(@latitude, @longitude, @ghz, elevation, step)
   match layout {
     :targets => Figures.of_answer(Query.parse(station, @availability).answer(climate))

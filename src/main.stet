@@ -9,8 +9,9 @@ import ./attenuation { Elevation }
 import ./availability
 import ./batch
 import ./climate { Climate }
+import ./elevations
 import ./held { Held }
-import ./query { Query, Station, usual_elevation }
+import ./query { Query, Station }
 import ./steps { Step }
 
 // Says how much margin a satellite ground station needs against rain, or what a margin buys.
@@ -82,7 +83,7 @@ fn report_batch(climate: Climate, elevation: Elevation?, step: Step) -> u8 {
 
 fn run(options: Options) -> u8 {
   step = steps.parse(options.step) catch e { return io.report(2, "rainfade: {e}") }
-  elevation = options.elevation else usual_elevation
+  elevation = elevations.or_usual(options.elevation)
 
   // This is all that the C module's sandbox lets it read, beyond the system's own files.
   folder = grants.readable(options.grids.path())

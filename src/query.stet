@@ -10,9 +10,6 @@ import ./steps { Step }
 
 pub data Station { place: Place, frequency: Frequency, elevation: Elevation, step: Step }
 
-// For a station whose elevation isn't stated anywhere. A batch's empty cell doesn't get it.
-pub const usual_elevation: Elevation = 30.0
-
 pub data Query { station: Station, target: Availability }
 
 pub data BadQuery { message: LogLine }
@@ -62,14 +59,6 @@ pub fn Query.parse(station: Station, target: Str) -> Query {
 }
 
 fn parse_frequency(text: Str) -> Frequency? { Frequency.of(try text.to_float()) }
-
-pub fn parse_elevation(text: Str) -> Elevation {
-  if text.to_float() is some(degrees) and Elevation.of(degrees) is some(elevation) {
-    return elevation
-  }
-
-  fail BadQuery { message: "the elevation must be a number of degrees from 5 to 90" }
-}
 
 pub data Answer { rate: Rate, margin: Decibels }
 
