@@ -4,9 +4,13 @@ import server/scenarios { CommandResult, run_command }
 
 fn with_tool(scene: fn()) { scenarios.run(main, autostart: false, scene) }
 
-fn on_grid(name: Str, arguments: Str) -> CommandResult {
-  run_command("--grids testdata/grids --grid {name} {arguments}")
+// Runs any command on a grid from testdata/grids. It gets `input` exactly as it's written.
+fn run_on(grid: Str, arguments: Str, input: Str = "") -> CommandResult {
+  run_command("--grids testdata/grids --grid {grid} {arguments}", input: input)
 }
+
+// Gives each row a line ending, including the last.
+fn lines(rows: [Str]) -> Text { "{rows.join("\n")}\n" }
 
 fn refused(exit_code: u8, message: Str) -> CommandResult {
   CommandResult { exit_code, stderr: "rainfade: {message}\n" }
@@ -14,53 +18,41 @@ fn refused(exit_code: u8, message: Str) -> CommandResult {
 
 test "a station's margin is reported" with scenarios {
   // The cell has 10 mm/h at 1%, which takes 0.98274 dB from each of 9.6 km.
-  expected = """
-    availability: 99.00%
-    link: 20 GHz at 30 degrees of elevation
-    rain rate: 10.000 mm/h
-    fade margin: 9.44 dB
-
-    """
-
+  expected = reported("99.00", 20, 30, "10.000", "9.44")
   with_tool(() => {
     for longitude in ["180", "-180", "540"] {
-      expect on_grid("small.grid", "station 0 {longitude} 20 99%")
-        == CommandResult { stdout: expected }
+      expect run_on("small.grid", "station 0 {longitude} 20 99%") == expected
     }
 
     // Straight up, the path is half as long.
-    expect on_grid("small.grid", "--elevation 90 station 0 180 20 99%").stdout
+    expect run_on("small.grid", "--elevation 90 station 0 180 20 99%").stdout
       .ends_with(" 4.72 dB\n")
   })
 }
 
 test "a bad query exits with 2" with scenarios {
   with_tool(() => {
-    expect on_grid("small.grid", "station 91 0 20 99%")
+    expect run_on("small.grid", "station 91 0 20 99%")
       == refused(2, "the latitude must be a number of degrees from -90 to 90")
-    expect on_grid("small.grid", "station 0 0 12000 99%")
+    expect run_on("small.grid", "station 0 0 12000 99%")
       == refused(2, "the frequency must be a number of GHz from 1 to 1000")
-    expect on_grid("small.grid", "station 0 0 20 100.01%")
+    expect run_on("small.grid", "station 0 0 20 100.01%")
       == refused(2, "the availability must be from 0% to 100%")
-    expect on_grid("small.grid", "station 0 0 20 -1%")
+    expect run_on("small.grid", "station 0 0 20 -1%")
       == refused(2, "the availability must be from 0% to 100%")
-    expect on_grid("small.grid", "--elevation 4 station 0 0 20 99%").exit_code == 2
+    expect run_on("small.grid", "--elevation 4 station 0 0 20 99%").exit_code == 2
   })
 }
 
 test "a grid that can't answer exits with 1" with scenarios {
   with_tool(() => {
-    expect on_grid("small.grid", "station 0 0 20 100%")
+    expect run_on("small.grid", "station 0 0 20 100%")
       == refused(1, "no margin can be given, as the grid stops at 0.01% of the year")
-    expect on_grid("nan.grid", "station 0 0 20 99%")
+    expect run_on("nan.grid", "station 0 0 20 99%")
       == refused(1, "nan.grid: line 5: a rate is negative or not finite")
-    expect on_grid("bad-poles.grid", "station -80 0 20 99%")
+    expect run_on("bad-poles.grid", "station -80 0 20 99%")
       == refused(1, "the cell in row 5, column 1 has a rate above 10000 mm/h")
   })
-}
-
-fn run_batch(options: Str, input: Str) -> CommandResult {
-  run_command("--grids testdata/grids --grid small.grid {options} batch", input: input)
 }
 
 const header = "name,latitude,longitude,ghz,availability"
@@ -68,11 +60,18 @@ const report_header = "name,rain_mm_per_hour,margin_db"
 
 test "a batch has a row for each station, which may have its own elevation" with scenarios {
   with_tool(() => {
-    expect run_batch("", "{header}\n\"Dish, east\",0,180,20,99%\nPole, 90, 0, 20, 99%\n")
-      == CommandResult { stdout: "{report_header}\n\"Dish, east\",10.000,9.44\nPole,0.000,0.00\n" }
-    expect run_batch("--elevation 90", "{header}, Elevation\nA,0,180,20,99%,30\nB,0,180,20,99%,\n")
-      == CommandResult { stdout: "{report_header}\nA,10.000,9.44\nB,10.000,4.72\n" }
-    expect run_batch("", "{header}\n") == CommandResult { stdout: "{report_header}\n" }
+    expect run_on(
+      "small.grid",
+      "batch",
+      "{header}\n\"Dish, east\",0,180,20,99%\nPole, 90, 0, 20, 99%\n",
+    ) == CommandResult { stdout: "{report_header}\n\"Dish, east\",10.000,9.44\nPole,0.000,0.00\n" }
+    expect run_on(
+      "small.grid",
+      "--elevation 90 batch",
+      "{header}, Elevation\nA,0,180,20,99%,30\nB,0,180,20,99%,\n",
+    ) == CommandResult { stdout: "{report_header}\nA,10.000,9.44\nB,10.000,4.72\n" }
+    expect run_on("small.grid", "batch", "{header}\n")
+      == CommandResult { stdout: "{report_header}\n" }
   })
 }
 
@@ -85,18 +84,21 @@ test "spaces around a cell are ignored, whether or not it's quoted" with scenari
     row.split(',').map(cell => "{before}{quote}{cell}{quote}{after}").join(",")
   })
 
+  input = "{byte_order_mark}{rows.join("\r\n")}"
+  stdout = "{report_header}\nDish,10.000,4.72\nUsual,10.000,9.44\n"
   with_tool(() => {
-    expect run_batch("--elevation 30", "{byte_order_mark}{rows.join("\r\n")}") == CommandResult {
-      stdout: "{report_header}\nDish,10.000,4.72\nUsual,10.000,9.44\n",
-      stderr: cut_short_warning(3),
-    }
+    expect run_on("small.grid", "--elevation 30 batch", "{input}\r\n") == CommandResult { stdout }
+
+    // Spaces are ignored at the very end of the input too, where the row then has no line ending.
+    expect run_on("small.grid", "--elevation 30 batch", input)
+      == CommandResult { stdout, stderr: cut_short_warning(3) }
   })
 }
 
 test "a name with a comma in it may follow a comma and a space" with scenarios {
   input = "latitude, longitude, name, ghz, availability\n0, 180, \"Dish, east\", 20, 99%\n"
   with_tool(() => {
-    expect run_batch("", input)
+    expect run_on("small.grid", "batch", input)
       == CommandResult { stdout: "{report_header}\n\"Dish, east\",10.000,9.44\n" }
   })
 }
@@ -112,7 +114,8 @@ test "a refused station doesn't stop the others" with scenarios {
 
   stdout = "{report_header}\nA,,\nB,,\nC,,\nD,10.000,9.44\n"
   with_tool(() => {
-    expect run_batch("--elevation 30", input) == CommandResult { exit_code: 1, stdout, stderr }
+    expect run_on("small.grid", "--elevation 30 batch", input)
+      == CommandResult { exit_code: 1, stdout, stderr }
   })
 }
 
@@ -128,18 +131,19 @@ test "input that isn't a table of stations exits with 2, and reports on none" wi
     "",
   )
   with_tool(() => {
-    outcome = run_batch("", input)
+    outcome = run_on("small.grid", "batch", input)
     expect outcome.exit_code == 2 and outcome.stdout == ""
   })
 }
 
 test "a row of the wrong length is reported by its line" with scenarios {
   with_tool(() => {
-    expect run_batch("", "{header}\nA,0,180,20\n")
+    expect run_on("small.grid", "batch", "{header}\nA,0,180,20\n")
       == refused(2, "a row has a different number of cells than the header, on line 2")
   })
 }
 
+// What `station` prints.
 fn reported(percent: Str, ghz: Int, elevation: Int, rate: Str, margin: Str) -> CommandResult {
   stdout = """
     availability: {percent}%
@@ -152,10 +156,23 @@ fn reported(percent: Str, ghz: Int, elevation: Int, rate: Str, margin: Str) -> C
   CommandResult { stdout }
 }
 
+// What `availability` prints.
+fn bought(held: Str, ghz: Int, elevation: Int, availability: Str, minutes: Str) -> CommandResult {
+  stdout = """
+    margin held: {held} dB
+    link: {ghz} GHz at {elevation} degrees of elevation
+    availability: {availability}
+    outage: {minutes} minutes a year
+
+    """
+
+  CommandResult { stdout }
+}
+
 test "a rate gets the same margin whether or not the grid lists its percentage" with scenarios {
   grid = each("even.grid", "even-finer.grid")
   with_tool(() => {
-    expect on_grid(grid, "--elevation 10 station 0 0 20 99.5%")
+    expect run_on(grid, "--elevation 10 station 0 0 20 99.5%")
       == reported("99.50", 20, 10, "10.021", "27.20")
   })
 }
@@ -163,25 +180,21 @@ test "a rate gets the same margin whether or not the grid lists its percentage" 
 test "a margin covers lighter rain that fades more, though the grid doesn't list it"
     with scenarios {
   with_tool(() => {
-    expect on_grid("dip.grid", "--elevation 5 station 0 0 30 99.9%")
+    expect run_on("dip.grid", "--elevation 5 station 0 0 30 99.9%")
       == reported("99.90", 30, 5, "14.000", "110.30")
   })
 }
 
 test "a margin between two percentages is no more than its rate needs" with scenarios {
   with_tool(() => {
-    expect on_grid("even.grid", "--elevation 60 station 50 0 12 99.7%")
+    expect run_on("even.grid", "--elevation 60 station 50 0 12 99.7%")
       == reported("99.70", 12, 60, "14.458", "1.77")
   })
 }
 
-fn batch_on_grid(name: Str, rows: [Str]) -> CommandResult {
-  input = "{header},elevation\n{rows.join("\n")}\n"
-  run_command("--grids testdata/grids --grid {name} batch", input: input)
-}
-
 test "a batch's margins hold level while heavier rain fades less" with scenarios {
   rows = [
+    "{header},elevation",
     "A,0,0,30,99%,5",
     "B,0,0,30,99.3%,5",
     "C,0,0,30,99.5%,5",
@@ -203,54 +216,49 @@ test "a batch's margins hold level while heavier rain fades less" with scenarios
     """
 
   with_tool(() => {
-    expect batch_on_grid("even.grid", rows) == CommandResult { stdout }
+    expect run_on("even.grid", "batch", lines(rows)) == CommandResult { stdout }
   })
 }
 
 test "margins follow the rates across the date line" with scenarios {
-  rows = ["East,-18,135,20,99.5%,15", "Line,-18,180,20,99.5%,15", "West,-18,-135,20,99.5%,15"]
+  rows = [
+    "{header},elevation",
+    "East,-18,135,20,99.5%,15",
+    "Line,-18,180,20,99.5%,15",
+    "West,-18,-135,20,99.5%,15",
+  ]
   stdout = "{report_header}\nEast,11.828,20.48\nLine,16.236,25.47\nWest,9.823,17.90\n"
   with_tool(() => {
-    expect batch_on_grid("date-line.grid", rows) == CommandResult { stdout }
+    expect run_on("date-line.grid", "batch", lines(rows)) == CommandResult { stdout }
   })
 }
 
 test "a target looser than the grid gets a margin, and a stricter one doesn't" with scenarios {
-  rows = ["Loose,0,0,20,95%,30", "Last,0,0,20,99.99%,30", "All,0,0,20,100%,30"]
+  rows = [
+    "{header},elevation",
+    "Loose,0,0,20,95%,30",
+    "Last,0,0,20,99.99%,30",
+    "All,0,0,20,100%,30",
+  ]
   stdout = "{report_header}\nLoose,4.000,3.71\nLast,70.000,53.65\nAll,,\n"
   stderr = "rainfade: line 4: no margin can be given, as the grid stops at 0.01% of the year\n"
   with_tool(() => {
-    expect batch_on_grid("even.grid", rows) == CommandResult { exit_code: 1, stdout, stderr }
+    expect run_on("even.grid", "batch", lines(rows))
+      == CommandResult { exit_code: 1, stdout, stderr }
   })
 }
 
 test "the availability that a margin buys is reported" with scenarios {
-  stdout = """
-    margin held: 21.86 dB
-    link: 20 GHz at 30 degrees of elevation
-    availability: 99.84%
-    outage: 842 minutes a year
-
-    """
-
   with_tool(() => {
-    expect on_grid("pacific.grid", "availability -18.14 178.44 20 21.8699")
-      == CommandResult { stdout }
+    expect run_on("pacific.grid", "availability -18.14 178.44 20 21.8699")
+      == bought("21.86", 20, 30, "99.84%", "842")
   })
 }
 
 test "where the grid reaches no stricter target, the figures are bounds" with scenarios {
-  stdout = """
-    margin held: 40.00 dB
-    link: 12 GHz at 45 degrees of elevation
-    availability: at least 99.97%
-    outage: at most 158 minutes a year
-
-    """
-
   with_tool(() => {
-    expect on_grid("short.grid", "--elevation 45 availability 0 0 12 40")
-      == CommandResult { stdout }
+    expect run_on("short.grid", "--elevation 45 availability 0 0 12 40")
+      == bought("40.00", 12, 45, "at least 99.97%", "at most 158")
   })
 }
 
@@ -259,7 +267,7 @@ const bad_margin = "the margin must be a number of dB from 0 to 100000, with no 
 
 test "a margin that buys nothing exits with 1, and is told the least that would" with scenarios {
   with_tool(() => {
-    expect on_grid("pacific.grid", "availability -18.14 178.44 20 4.67") == refused(1, too_small)
+    expect run_on("pacific.grid", "availability -18.14 178.44 20 4.67") == refused(1, too_small)
   })
 }
 
@@ -267,7 +275,7 @@ test "a bad margin exits with 2, before the grid is opened" with scenarios {
   grid = each("even.grid", "nan.grid")
   margin = each("-0.001", "100000.001", "20dB")
   with_tool(() => {
-    expect on_grid(grid, "availability 0 0 20 {margin}") == refused(2, bad_margin)
+    expect run_on(grid, "availability 0 0 20 {margin}") == refused(2, bad_margin)
   })
 }
 
@@ -283,20 +291,16 @@ test "a bad place, link, grid or cell is refused alike by both commands" with sc
     ("bad-poles.grid", "", "80 0 20", 1),
   )
   with_tool(() => {
-    outcome = on_grid(grid, "{options}availability {station} 20")
-    expect outcome == on_grid(grid, "{options}station {station} 99%")
+    outcome = run_on(grid, "{options}availability {station} 20")
+    expect outcome == run_on(grid, "{options}station {station} 99%")
     expect outcome.exit_code == exit_code and outcome.stdout == ""
   })
-}
-
-fn batch_of(options: Str, lines: [Str]) -> CommandResult {
-  run_command("--grids testdata/grids {options} batch", input: "{lines.join("\n")}\n")
 }
 
 const margins_header = "name,availability_bought,at_least,outage_minutes"
 
 test "a batch of margins gets the strictest availability that each buys" with scenarios {
-  lines = [
+  rows = [
     "name,latitude,longitude,ghz,margin",
     "under,0,0,30,110.299",
     "level,0,0,30,110.3",
@@ -311,12 +315,12 @@ test "a batch of margins gets the strictest availability that each buys" with sc
     """
 
   with_tool(() => {
-    expect batch_of("--grid even.grid --elevation 5", lines) == CommandResult { stdout }
+    expect run_on("even.grid", "--elevation 5 batch", lines(rows)) == CommandResult { stdout }
   })
 }
 
 test "a margin that's bad or too small empties only its own row" with scenarios {
-  lines = [
+  rows = [
     "name,latitude,longitude,ghz,margin,elevation",
     "Suva,-18.14,178.44,20,21.87,",
     "least,-18.14,178.44,20,4.68,",
@@ -346,11 +350,11 @@ test "a margin that's bad or too small empties only its own row" with scenarios 
     """
 
   with_tool(() => {
-    expect batch_of("--grid pacific.grid --elevation 30", lines)
+    expect run_on("pacific.grid", "--elevation 30 batch", lines(rows))
       == CommandResult { exit_code: 1, stdout, stderr }
 
     // Without the option, a row's empty elevation is its first bad value.
-    expect batch_of("--grid pacific.grid", lines) == CommandResult {
+    expect run_on("pacific.grid", "batch", lines(rows)) == CommandResult {
       exit_code: 1,
       stdout: "{margins_header}\nSuva,,,\nleast,,,\ndry,,,\nsteep,99.93%,no,369\nthin,,,\nblank,,,\nhuge,,,\n",
       stderr: [2, 3, 4, 6, 7, 8].map(line => "rainfade: line {line}: {no_elevation}\n").join(""),
@@ -360,11 +364,11 @@ test "a margin that's bad or too small empties only its own row" with scenarios 
 
 test "a margin's column may be anywhere and in any case, and a name is copied unchanged"
     with scenarios {
-  lines = ["Margin , GHz, name, latitude, longitude", " 21.87 , 20, =A1, -18.14, 178.44"]
+  rows = ["Margin , GHz, name, latitude, longitude", " 21.87 , 20, =A1, -18.14, 178.44"]
   with_tool(() => {
-    expect batch_of("--grid pacific.grid", lines)
+    expect run_on("pacific.grid", "batch", lines(rows))
       == CommandResult { stdout: "{margins_header}\n=A1,99.85%,no,789\n" }
-    expect batch_of("--grid pacific.grid", lines[..1])
+    expect run_on("pacific.grid", "batch", lines(rows[..1]))
       == CommandResult { stdout: "{margins_header}\n" }
   })
 }
@@ -373,7 +377,7 @@ const audit_header =
   "name,rain_mm_per_hour,margin_db,availability_bought,at_least,outage_minutes,spare_db"
 
 test "an audit gives the spare, and being short isn't a failure" with scenarios {
-  lines = [
+  rows = [
     "{header},margin",
     "spare,-18.14,178.44,20,99.5%,21.87",
     "exact,-18.14,178.44,20,99.85%,21.87",
@@ -390,12 +394,12 @@ test "an audit gives the spare, and being short isn't a failure" with scenarios 
     """
 
   with_tool(() => {
-    expect batch_of("--grid pacific.grid", lines) == CommandResult { stdout }
+    expect run_on("pacific.grid", "batch", lines(rows)) == CommandResult { stdout }
   })
 }
 
 test "each half of an audit stands alone, unless a value or a cell is bad" with scenarios {
-  lines = [
+  rows = [
     "{header},margin",
     "perfect,-18.14,178.44,20,100%,70",
     "thin,-18.14,178.44,20,99.5%,3",
@@ -435,15 +439,16 @@ test "each half of an audit stands alone, unless a value or a cell is bad" with 
     """
 
   with_tool(() => {
-    expect batch_of("--grid pacific.grid", lines) == CommandResult { exit_code: 1, stdout, stderr }
+    expect run_on("pacific.grid", "batch", lines(rows))
+      == CommandResult { exit_code: 1, stdout, stderr }
   })
 }
 
 test "a station's margin is rounded up to the step" with scenarios {
   with_tool(() => {
-    expect on_grid("pacific.grid", "--step 0.5 station -18.14 178.44 20 99.85%")
+    expect run_on("pacific.grid", "--step 0.5 station -18.14 178.44 20 99.85%")
       == reported("99.85", 20, 30, "25.324", "22.00")
-    expect on_grid("even.grid", "--elevation 5 --step 0.100 station 0 0 30 99.9%")
+    expect run_on("even.grid", "--elevation 5 --step 0.100 station 0 0 30 99.9%")
       == reported("99.90", 30, 5, "24.000", "110.30")
   })
 }
@@ -454,12 +459,12 @@ test "a bad step exits with 2 from every command, before the grid is opened" wit
   command = each("station 0 0 20 99.9%", "availability 0 0 20 20", "batch")
   rule = "the step must be a number of dB from 0.01 to 10, in whole hundredths and with no unit"
   with_tool(() => {
-    expect on_grid(grid, "--step {step} {command}") == refused(2, rule)
+    expect run_on(grid, "--step {step} {command}") == refused(2, rule)
   })
 }
 
 test "a batch's margins are rounded up to the step" with scenarios {
-  lines = [
+  rows = [
     header,
     "Suva,-18.14,178.44,20,99.85%",
     "loose,-18.14,178.44,20,99.5%",
@@ -476,12 +481,12 @@ test "a batch's margins are rounded up to the step" with scenarios {
     """
 
   with_tool(() => {
-    expect batch_of("--grid pacific.grid --step 0.3", lines) == CommandResult { stdout }
+    expect run_on("pacific.grid", "--step 0.3 batch", lines(rows)) == CommandResult { stdout }
   })
 }
 
 test "the largest step lifts a small margin, and gives none beyond the grid" with scenarios {
-  lines = [
+  rows = [
     header,
     "Suva,-18.14,178.44,20,99.85%",
     "C band,-18.14,178.44,4,99%",
@@ -490,13 +495,13 @@ test "the largest step lifts a small margin, and gives none beyond the grid" wit
   stdout = "{report_header}\nSuva,25.324,30.00\nC band,5.021,10.00\nperfect,,\n"
   stderr = "rainfade: line 4: no margin can be given, as the grid stops at 0.001% of the year\n"
   with_tool(() => {
-    expect batch_of("--grid pacific.grid --step 10", lines)
+    expect run_on("pacific.grid", "--step 10 batch", lines(rows))
       == CommandResult { exit_code: 1, stdout, stderr }
   })
 }
 
 test "with a step, an audit's spare and what's bought both go by margin_db" with scenarios {
-  lines = [
+  rows = [
     "{header},margin",
     "spare,-18.14,178.44,20,99.5%,22",
     "exact,-18.14,178.44,20,99.85%,22",
@@ -513,23 +518,15 @@ test "with a step, an audit's spare and what's bought both go by margin_db" with
     """
 
   with_tool(() => {
-    expect batch_of("--grid pacific.grid --step 0.5", lines) == CommandResult { stdout }
+    expect run_on("pacific.grid", "--step 0.5 batch", lines(rows)) == CommandResult { stdout }
   })
 }
 
 test "with a step, a margin buys only what `station` asks no more for" with scenarios {
-  stdout = """
-    margin held: 21.90 dB
-    link: 20 GHz at 30 degrees of elevation
-    availability: 99.84%
-    outage: 842 minutes a year
-
-    """
-
   with_tool(() => {
-    expect on_grid("pacific.grid", "--step 0.5 availability -18.14 178.44 20 21.9")
-      == CommandResult { stdout }
-    expect on_grid("pacific.grid", "--step 0.5 availability -18.14 178.44 20 4.99")
+    expect run_on("pacific.grid", "--step 0.5 availability -18.14 178.44 20 21.9")
+      == bought("21.90", 20, 30, "99.84%", "842")
+    expect run_on("pacific.grid", "--step 0.5 availability -18.14 178.44 20 4.99")
       == refused(1, "the margin buys no availability here, as that takes at least 5.00 dB")
   })
 }
@@ -537,7 +534,7 @@ test "with a step, a margin buys only what `station` asks no more for" with scen
 const no_elevation = "the elevation cell is empty, so fill in the elevation or give --elevation"
 
 test "an audit refuses a station whose elevation is empty" with scenarios {
-  lines = [
+  rows = [
     "{header},margin,elevation",
     "Suva,-18.14,178.44,20,99.95%,45,",
     "low,-18.14,178.44,20,99.95%,45,10",
@@ -555,7 +552,8 @@ test "an audit refuses a station whose elevation is empty" with scenarios {
 
   stderr = "rainfade: line 2: {no_elevation}\nrainfade: line 4: {no_elevation}\n"
   with_tool(() => {
-    expect batch_of("--grid pacific.grid", lines) == CommandResult { exit_code: 1, stdout, stderr }
+    expect run_on("pacific.grid", "batch", lines(rows))
+      == CommandResult { exit_code: 1, stdout, stderr }
   })
 }
 
@@ -580,10 +578,10 @@ test "a row gets figures only for values that were given, in its cells or by --e
     for column in 1..cells.size {
       var row = copy cells
       row[column] = blank
-      outcome = batch_of("--grid pacific.grid {option}", [names, row.join(",")])
+      outcome = run_on("pacific.grid", "{option} batch", lines([names, row.join(",")]))
       if column == 1 and given is some(degrees) {
         row[column] = "{degrees}"
-        expect outcome == batch_of("--grid pacific.grid", [names, row.join(",")])
+        expect outcome == run_on("pacific.grid", "batch", lines([names, row.join(",")]))
         expect outcome.exit_code == 0
       } else {
         expect outcome.stdout.lines()[1] == "Suva{",".repeat(figure_count)}"
@@ -602,8 +600,9 @@ test "with no elevation column, every row has --elevation, or else 30 degrees" w
   names = "name,latitude,longitude,ghz,{columns}"
   row = "Suva,-18.14,178.44,20,{values}"
   with_tool(() => {
-    outcome = batch_of("--grid pacific.grid {option}", [names, row])
-    expect outcome == batch_of("--grid pacific.grid", ["{names},elevation", "{row},{degrees}"])
+    outcome = run_on("pacific.grid", "{option} batch", lines([names, row]))
+    expect outcome
+      == run_on("pacific.grid", "batch", lines(["{names},elevation", "{row},{degrees}"]))
     expect outcome.exit_code == 0
   })
 }
@@ -616,7 +615,7 @@ test "a last row with no line ending is answered, with a warning" with scenarios
   input = "{header}\nwhole,0,0,20,99.95\ncut,0,0,20,99.9"
   stdout = "{report_header}\nwhole,37.848,31.25\ncut,24.000,20.85\n"
   with_tool(() => {
-    expect run_command("--grids testdata/grids --grid even.grid batch", input: input)
+    expect run_on("even.grid", "batch", input)
       == CommandResult { stdout, stderr: cut_short_warning(3) }
   })
 }
@@ -638,16 +637,16 @@ test "a list that's cut anywhere inside a station's row is refused or warned of"
       for size in 1..=piece.size {
         // But for the warning, it's treated just as it would be with its line ending.
         cut = before + piece[..size]
-        var expected = run_batch("", cut + ending)
+        var expected = run_on("small.grid", "batch", cut + ending)
         if expected.stdout != "" and station_line is some(line) {
           expected.stderr += cut_short_warning(line)
         }
 
-        expect run_batch("", cut) == expected
+        expect run_on("small.grid", "batch", cut) == expected
       }
 
       before += piece + ending
-      expect run_batch("", before).stderr == ""
+      expect run_on("small.grid", "batch", before).stderr == ""
     }
   })
 }
@@ -655,13 +654,13 @@ test "a list that's cut anywhere inside a station's row is refused or warned of"
 test "a bad cell doesn't refuse a station on the next column or row" with scenarios {
   (place, margin) = each(("0 90", "53.65"), ("0 -90", "53.65"), ("-90 0", "20.75"))
   with_tool(() => {
-    expect on_grid("one-gap.grid", "station {place} 20 99.99%")
+    expect run_on("one-gap.grid", "station {place} 20 99.99%")
       == reported("99.99", 20, 30, "70.000", margin)
   })
 }
 
 test "a batch is refused only where a bad cell has weight, however little" with scenarios {
-  lines = [
+  rows = [
     header,
     "west,0,-90,20,99.9%",
     "east,0,90,20,99.9%",
@@ -695,26 +694,20 @@ test "a batch is refused only where a bad cell has weight, however little" with 
     """
 
   with_tool(() => {
-    expect batch_of("--grid coast.grid", lines) == CommandResult { exit_code: 1, stdout, stderr }
+    expect run_on("coast.grid", "batch", lines(rows))
+      == CommandResult { exit_code: 1, stdout, stderr }
   })
 }
 
 test "a margin at the south pole buys what the pole's own cells allow" with scenarios {
-  stdout = """
-    margin held: 3.00 dB
-    link: 20 GHz at 30 degrees of elevation
-    availability: 99.92%
-    outage: 421 minutes a year
-
-    """
-
   with_tool(() => {
-    expect on_grid("coast.grid", "availability -90 -45 20 3") == CommandResult { stdout }
+    expect run_on("coast.grid", "availability -90 -45 20 3")
+      == bought("3.00", 20, 30, "99.92%", "421")
   })
 }
 
 test "a name keeps the spaces inside its quotes, and no others" with scenarios {
-  lines = [
+  rows = [
     header,
     `" Dish, east ",0,0,20,99.9%`,
     `  "Dish, west  "  ,0,0," 20 ",99.9%`,
@@ -731,7 +724,7 @@ test "a name keeps the spaces inside its quotes, and no others" with scenarios {
     """
 
   with_tool(() => {
-    expect batch_of("--grid even.grid", lines) == CommandResult { stdout }
+    expect run_on("even.grid", "batch", lines(rows)) == CommandResult { stdout }
   })
 }
 
@@ -780,21 +773,22 @@ test "a quoted name reads back exactly, and a bare one without its outer spaces"
   }
 
   with_tool(() => {
-    output = run_batch("", input).stdout
+    output = run_on("small.grid", "batch", input).stdout
     expect csv.rows(output, ',').map(cells => cells[0]) == names
 
     // This program reads them back too, though it ignores the spaces around a bare name.
     // An audit's output has seven columns, as its input may.
     again = output.replace(audit_header, "{header},margin,elevation")
-    expect csv.rows(run_batch("", again).stdout, ',').map(cells => cells[0]) == names
+    expect csv.rows(run_on("small.grid", "batch", again).stdout, ',').map(cells => cells[0])
+      == names
   })
 }
 
 test "a grid may start with a byte order mark, but its second line may not" with scenarios {
   with_tool(() => {
-    expect on_grid("marked.grid", "station 0 0 20 99.9%")
+    expect run_on("marked.grid", "station 0 0 20 99.9%")
       == reported("99.90", 20, 30, "24.000", "20.85")
-    expect on_grid("marked-twice.grid", "station 0 0 20 99.9%")
+    expect run_on("marked-twice.grid", "station 0 0 20 99.9%")
       == refused(1, "marked-twice.grid: line 2: expected `columns` and a count of 1 or more")
   })
 }
@@ -825,13 +819,12 @@ test "a name has quotes in the output only if it needs them, even in a refused r
   stderr = "rainfade: line 8: the latitude must be a number of degrees from -90 to 90\n"
   input = "{rows.join("\r\n")}\r\n"
   with_tool(() => {
-    expect run_command("--grids testdata/grids --grid even.grid batch", input: input)
-      == CommandResult { exit_code: 1, stdout, stderr }
+    expect run_on("even.grid", "batch", input) == CommandResult { exit_code: 1, stdout, stderr }
   })
 }
 
 test "a target needs its % sign only where it could be a fraction" with scenarios {
-  lines = [
+  rows = [
     header,
     "bare,0,0,20,99.950",
     "fraction,0,0,20,0.99",
@@ -862,12 +855,13 @@ test "a target needs its % sign only where it could be a fraction" with scenario
     """
 
   with_tool(() => {
-    expect batch_of("--grid even.grid", lines) == CommandResult { exit_code: 1, stdout, stderr }
+    expect run_on("even.grid", "batch", lines(rows))
+      == CommandResult { exit_code: 1, stdout, stderr }
   })
 }
 
 test "a link is answered up to the limits of the model, and refused beyond them" with scenarios {
-  lines = [
+  rows = [
     "{header},elevation",
     "1 GHz,0,0,1,99.9%,30",
     "1000 GHz,0,0,1000,99.9%,30",
@@ -900,13 +894,13 @@ test "a link is answered up to the limits of the model, and refused beyond them"
     """
 
   with_tool(() => {
-    expect batch_of("--grid even.grid --elevation 45", lines)
+    expect run_on("even.grid", "--elevation 45 batch", lines(rows))
       == CommandResult { exit_code: 1, stdout, stderr }
   })
 }
 
 test "with a step, each half of an audit still stands alone" with scenarios {
-  lines = [
+  rows = [
     "{header},margin",
     "between,-18.14,178.44,20,99.85%,16.9",
     "whole,-18.14,178.44,20,99.85%,17",
@@ -929,7 +923,7 @@ test "with a step, each half of an audit still stands alone" with scenarios {
     """
 
   with_tool(() => {
-    expect batch_of("--grid pacific.grid --elevation 45 --step 1", lines)
+    expect run_on("pacific.grid", "--elevation 45 --step 1 batch", lines(rows))
       == CommandResult { exit_code: 1, stdout, stderr }
   })
 }
@@ -937,7 +931,7 @@ test "with a step, each half of an audit still stands alone" with scenarios {
 test "a misspelled column is refused, with the names that are allowed" with scenarios {
   rule = "the columns must be name, latitude, longitude, ghz, availability or margin or both, and optionally elevation"
   with_tool(() => {
-    expect batch_of("--grid even.grid", ["{header},elevaton", "A,0,0,20,99.9%,10"])
+    expect run_on("even.grid", "batch", lines(["{header},elevaton", "A,0,0,20,99.9%,10"]))
       == refused(2, rule)
   })
 }
@@ -945,9 +939,9 @@ test "a misspelled column is refused, with the names that are allowed" with scen
 test "a negative rate refuses the whole grid, but a bad place is told first" with scenarios {
   with_tool(() => {
     // The rate is at the other pole.
-    expect on_grid("negative.grid", "station 90 0 20 99.9%")
+    expect run_on("negative.grid", "station 90 0 20 99.9%")
       == refused(1, "negative.grid: line 5: a rate is negative or not finite")
-    expect on_grid("negative.grid", "station 91 0 20 99.9%")
+    expect run_on("negative.grid", "station 91 0 20 99.9%")
       == refused(2, "the latitude must be a number of degrees from -90 to 90")
   })
 }
