@@ -1,19 +1,9 @@
 // These tests run the real main, with the real C module.
 import csv
-import server/scenarios { CommandResult, run_command }
-
-fn with_tool(scene: fn()) { scenarios.run(main, autostart: false, scene) }
-
-// Runs any command on a grid from testdata/grids. It gets `input` exactly as it's written.
-fn run_on(grid: Str, arguments: Str, input: Str = "") -> CommandResult {
-  run_command("--grids testdata/grids --grid {grid} {arguments}", input: input)
-}
-
-// Gives each row a line ending, including the last.
-fn lines(rows: [Str]) -> Text { "{rows.join("\n")}\n" }
-
-fn refused(exit_code: u8, message: Str) -> CommandResult {
-  CommandResult { exit_code, stderr: "rainfade: {message}\n" }
+import server/scenarios { CommandResult }
+import ./end_to_end/tool {
+  audit_header, bad_margin, bought, cut_short_warning, header, lines, margins_header, no_elevation,
+  refused, report_header, reported, run_on, too_small, with_tool,
 }
 
 test "a station's margin is reported" with scenarios {
@@ -52,26 +42,6 @@ test "a grid that can't answer exits with 1" with scenarios {
       == refused(1, "nan.grid: line 5: a rate is negative or not finite")
     expect run_on("bad-poles.grid", "station -80 0 20 99%")
       == refused(1, "the cell in row 5, column 1 has a rate above 10000 mm/h")
-  })
-}
-
-const header = "name,latitude,longitude,ghz,availability"
-const report_header = "name,rain_mm_per_hour,margin_db"
-
-test "a batch has a row for each station, which may have its own elevation" with scenarios {
-  with_tool(() => {
-    expect run_on(
-      "small.grid",
-      "batch",
-      "{header}\n\"Dish, east\",0,180,20,99%\nPole, 90, 0, 20, 99%\n",
-    ) == CommandResult { stdout: "{report_header}\n\"Dish, east\",10.000,9.44\nPole,0.000,0.00\n" }
-    expect run_on(
-      "small.grid",
-      "--elevation 90 batch",
-      "{header}, Elevation\nA,0,180,20,99%,30\nB,0,180,20,99%,\n",
-    ) == CommandResult { stdout: "{report_header}\nA,10.000,9.44\nB,10.000,4.72\n" }
-    expect run_on("small.grid", "batch", "{header}\n")
-      == CommandResult { stdout: "{report_header}\n" }
   })
 }
 
@@ -141,32 +111,6 @@ test "a row of the wrong length is reported by its line" with scenarios {
     expect run_on("small.grid", "batch", "{header}\nA,0,180,20\n")
       == refused(2, "a row has a different number of cells than the header, on line 2")
   })
-}
-
-// What `station` prints.
-fn reported(percent: Str, ghz: Int, elevation: Int, rate: Str, margin: Str) -> CommandResult {
-  stdout = """
-    availability: {percent}%
-    link: {ghz} GHz at {elevation} degrees of elevation
-    rain rate: {rate} mm/h
-    fade margin: {margin} dB
-
-    """
-
-  CommandResult { stdout }
-}
-
-// What `availability` prints.
-fn bought(held: Str, ghz: Int, elevation: Int, availability: Str, minutes: Str) -> CommandResult {
-  stdout = """
-    margin held: {held} dB
-    link: {ghz} GHz at {elevation} degrees of elevation
-    availability: {availability}
-    outage: {minutes} minutes a year
-
-    """
-
-  CommandResult { stdout }
 }
 
 test "a rate gets the same margin whether or not the grid lists its percentage" with scenarios {
@@ -262,9 +206,6 @@ test "where the grid reaches no stricter target, the figures are bounds" with sc
   })
 }
 
-const too_small = "the margin buys no availability here, as that takes at least 4.68 dB"
-const bad_margin = "the margin must be a number of dB from 0 to 100000, with no unit"
-
 test "a margin that buys nothing exits with 1, and is told the least that would" with scenarios {
   with_tool(() => {
     expect run_on("pacific.grid", "availability -18.14 178.44 20 4.67") == refused(1, too_small)
@@ -296,8 +237,6 @@ test "a bad place, link, grid or cell is refused alike by both commands" with sc
     expect outcome.exit_code == exit_code and outcome.stdout == ""
   })
 }
-
-const margins_header = "name,availability_bought,at_least,outage_minutes"
 
 test "a batch of margins gets the strictest availability that each buys" with scenarios {
   rows = [
@@ -372,9 +311,6 @@ test "a margin's column may be anywhere and in any case, and a name is copied un
       == CommandResult { stdout: "{margins_header}\n" }
   })
 }
-
-const audit_header =
-  "name,rain_mm_per_hour,margin_db,availability_bought,at_least,outage_minutes,spare_db"
 
 test "an audit gives the spare, and being short isn't a failure" with scenarios {
   rows = [
@@ -528,126 +464,6 @@ test "with a step, a margin buys only what `station` asks no more for" with scen
       == bought("21.90", 20, 30, "99.84%", "842")
     expect run_on("pacific.grid", "--step 0.5 availability -18.14 178.44 20 4.99")
       == refused(1, "the margin buys no availability here, as that takes at least 5.00 dB")
-  })
-}
-
-const no_elevation = "the elevation cell is empty, so fill in the elevation or give --elevation"
-
-test "an audit refuses a station whose elevation is empty" with scenarios {
-  rows = [
-    "{header},margin,elevation",
-    "Suva,-18.14,178.44,20,99.95%,45,",
-    "low,-18.14,178.44,20,99.95%,45,10",
-    "spaces,-18.14,178.44,20,99.95%,45,  ",
-    "usual,-18.14,178.44,20,99.95%,45,30",
-  ]
-  stdout = """
-    {audit_header}
-    Suva,,,,,,
-    low,47.943,60.83,99.87%,no,684,-15.83
-    spaces,,,,,,
-    usual,47.943,38.50,99.96%,no,211,6.50
-
-    """
-
-  stderr = "rainfade: line 2: {no_elevation}\nrainfade: line 4: {no_elevation}\n"
-  with_tool(() => {
-    expect run_on("pacific.grid", "batch", lines(rows))
-      == CommandResult { exit_code: 1, stdout, stderr }
-  })
-}
-
-// The columns after ghz for each kind of batch, a good row's cells in them, and how many figures
-// that row gets.
-const batch_kinds: List<(Text, Text, Int)> = [
-  ("availability", "99.5%", 2),
-  ("margin", "20", 3),
-  ("availability,margin", "99.5%,20", 6),
-]
-
-test "a row gets figures only for values that were given, in its cells or by --elevation"
-    with scenarios {
-  (columns, values, figure_count) = batch_kinds[each(0..3)]
-  given: Int? = each(none, 30, 10)
-  blank = each("", " \t", "\"\"", " \" \" ")
-  names = "name,elevation,latitude,longitude,ghz,{columns}"
-  cells: List<Text> = "Suva,60,-18.14,178.44,20,{values}".split(',').map(cell => Text(cell))
-  option = if given is some(degrees) { "--elevation {degrees}" } else { "" }
-  with_tool(() => {
-    // Whichever value is left out, the row is either refused or read as if it had the option's.
-    for column in 1..cells.size {
-      var row = copy cells
-      row[column] = blank
-      outcome = run_on("pacific.grid", "{option} batch", lines([names, row.join(",")]))
-      if column == 1 and given is some(degrees) {
-        row[column] = "{degrees}"
-        expect outcome == run_on("pacific.grid", "batch", lines([names, row.join(",")]))
-        expect outcome.exit_code == 0
-      } else {
-        expect outcome.stdout.lines()[1] == "Suva{",".repeat(figure_count)}"
-        expect outcome.exit_code == 1 and outcome.stderr.starts_with("rainfade: line 2: ")
-        if column == 1 {
-          expect outcome.stderr == "rainfade: line 2: {no_elevation}\n"
-        }
-      }
-    }
-  })
-}
-
-test "with no elevation column, every row has --elevation, or else 30 degrees" with scenarios {
-  (columns, values, _) = batch_kinds[each(0..3)]
-  (option, degrees) = each(("", 30), ("--elevation 10", 10))
-  names = "name,latitude,longitude,ghz,{columns}"
-  row = "Suva,-18.14,178.44,20,{values}"
-  with_tool(() => {
-    outcome = run_on("pacific.grid", "{option} batch", lines([names, row]))
-    expect outcome
-      == run_on("pacific.grid", "batch", lines(["{names},elevation", "{row},{degrees}"]))
-    expect outcome.exit_code == 0
-  })
-}
-
-fn cut_short_warning(line: Int) -> Text {
-  "rainfade: line {line}: this row has no line ending, and may be cut short\n"
-}
-
-test "a last row with no line ending is answered, with a warning" with scenarios {
-  input = "{header}\nwhole,0,0,20,99.95\ncut,0,0,20,99.9"
-  stdout = "{report_header}\nwhole,37.848,31.25\ncut,24.000,20.85\n"
-  with_tool(() => {
-    expect run_on("even.grid", "batch", input)
-      == CommandResult { stdout, stderr: cut_short_warning(3) }
-  })
-}
-
-test "a list that's cut anywhere inside a station's row is refused or warned of" with scenarios {
-  (columns, values, _) = batch_kinds[each(0..3)]
-  ending = each("\n", "\r\n")
-
-  // Each piece is a row or a blank line, and has the line that a station's row starts on.
-  pieces: List<(Text, Int?)> = [
-    ("name,latitude,longitude,ghz,{columns}", none),
-    ("A,0,0,20,{values}", 2),
-    ("", none),
-    ("\"B\nb\",0,0,20,{values} ", 4),
-  ]
-  with_tool(() => {
-    var before = ""
-    for (piece, station_line) in pieces {
-      for size in 1..=piece.size {
-        // But for the warning, it's treated just as it would be with its line ending.
-        cut = before + piece[..size]
-        var expected = run_on("small.grid", "batch", cut + ending)
-        if expected.stdout != "" and station_line is some(line) {
-          expected.stderr += cut_short_warning(line)
-        }
-
-        expect run_on("small.grid", "batch", cut) == expected
-      }
-
-      before += piece + ending
-      expect run_on("small.grid", "batch", before).stderr == ""
-    }
   })
 }
 
