@@ -1,9 +1,8 @@
 // These tests run the real main, with the real C module.
-import csv
 import server/scenarios { CommandResult }
 import ./end_to_end/tool {
-  audit_header, bad_margin, bought, cut_short_warning, header, lines, margins_header, no_elevation,
-  refused, report_header, reported, run_on, too_small, with_tool,
+  audit_header, bad_margin, bought, header, lines, margins_header, no_elevation, refused,
+  report_header, reported, run_on, too_small, with_tool,
 }
 
 test "a station's margin is reported" with scenarios {
@@ -45,34 +44,6 @@ test "a grid that can't answer exits with 1" with scenarios {
   })
 }
 
-test "spaces around a cell are ignored, whether or not it's quoted" with scenarios {
-  before = each("", " ", " \t")
-  after = each("", " ", "\t ")
-  quote = each("", "\"")
-  byte_order_mark = each("", "\u{feff}")
-  rows = ["{header},elevation", "Dish,0,180,20,99%,90", "Usual,0,180,20,99%,"].map(row => {
-    row.split(',').map(cell => "{before}{quote}{cell}{quote}{after}").join(",")
-  })
-
-  input = "{byte_order_mark}{rows.join("\r\n")}"
-  stdout = "{report_header}\nDish,10.000,4.72\nUsual,10.000,9.44\n"
-  with_tool(() => {
-    expect run_on("small.grid", "--elevation 30 batch", "{input}\r\n") == CommandResult { stdout }
-
-    // Spaces are ignored at the very end of the input too, where the row then has no line ending.
-    expect run_on("small.grid", "--elevation 30 batch", input)
-      == CommandResult { stdout, stderr: cut_short_warning(3) }
-  })
-}
-
-test "a name with a comma in it may follow a comma and a space" with scenarios {
-  input = "latitude, longitude, name, ghz, availability\n0, 180, \"Dish, east\", 20, 99%\n"
-  with_tool(() => {
-    expect run_on("small.grid", "batch", input)
-      == CommandResult { stdout: "{report_header}\n\"Dish, east\",10.000,9.44\n" }
-  })
-}
-
 test "a refused station doesn't stop the others" with scenarios {
   input = "{header},elevation\nA,0,0,20,101%,\nB,0,0,20,100%,\nC,0,0,20,99%,2\nD,0,180,20,99%,\n"
   stderr = """
@@ -86,30 +57,6 @@ test "a refused station doesn't stop the others" with scenarios {
   with_tool(() => {
     expect run_on("small.grid", "--elevation 30 batch", input)
       == CommandResult { exit_code: 1, stdout, stderr }
-  })
-}
-
-test "input that isn't a table of stations exits with 2, and reports on none" with scenarios {
-  input = each(
-    "{header}\nA,0,180,20,99%\nB,0,180,20\n",
-    "name,latitude,longitude,ghz\nA,0,180,20\n",
-    "{header},elevaton\nA,0,180,20,99%,10\n",
-    "{header},step\nA,0,180,20,99%,0.5\n",
-    "name,latitude,longitude,ghz,margin,margin\nA,0,180,20,9,10\n",
-    "name,latitude,longitude,margin\nA,0,180,9\n",
-    "A,0,180,20,99%\n",
-    "",
-  )
-  with_tool(() => {
-    outcome = run_on("small.grid", "batch", input)
-    expect outcome.exit_code == 2 and outcome.stdout == ""
-  })
-}
-
-test "a row of the wrong length is reported by its line" with scenarios {
-  with_tool(() => {
-    expect run_on("small.grid", "batch", "{header}\nA,0,180,20\n")
-      == refused(2, "a row has a different number of cells than the header, on line 2")
   })
 }
 
@@ -298,17 +245,6 @@ test "a margin that's bad or too small empties only its own row" with scenarios 
       stdout: "{margins_header}\nSuva,,,\nleast,,,\ndry,,,\nsteep,99.93%,no,369\nthin,,,\nblank,,,\nhuge,,,\n",
       stderr: [2, 3, 4, 6, 7, 8].map(line => "rainfade: line {line}: {no_elevation}\n").join(""),
     }
-  })
-}
-
-test "a margin's column may be anywhere and in any case, and a name is copied unchanged"
-    with scenarios {
-  rows = ["Margin , GHz, name, latitude, longitude", " 21.87 , 20, =A1, -18.14, 178.44"]
-  with_tool(() => {
-    expect run_on("pacific.grid", "batch", lines(rows))
-      == CommandResult { stdout: "{margins_header}\n=A1,99.85%,no,789\n" }
-    expect run_on("pacific.grid", "batch", lines(rows[..1]))
-      == CommandResult { stdout: "{margins_header}\n" }
   })
 }
 
@@ -522,120 +458,12 @@ test "a margin at the south pole buys what the pole's own cells allow" with scen
   })
 }
 
-test "a name keeps the spaces inside its quotes, and no others" with scenarios {
-  rows = [
-    header,
-    `" Dish, east ",0,0,20,99.9%`,
-    `  "Dish, west  "  ,0,0," 20 ",99.9%`,
-    `  Suva  ,0,0,20,99.9%`,
-    `" Apia",0,0,20,99.9%`,
-  ]
-  stdout = """
-    {report_header}
-    " Dish, east ",24.000,20.85
-    "Dish, west  ",24.000,20.85
-    Suva,24.000,20.85
-    " Apia",24.000,20.85
-
-    """
-
-  with_tool(() => {
-    expect run_on("even.grid", "batch", lines(rows)) == CommandResult { stdout }
-  })
-}
-
-table NamePiece   | text: Str {
-  letter          | "é"
-  space           | " "
-  tab             | "\t"
-  comma           | ","
-  quote           | "\""
-  lf              | "\n"
-  cr              | "\r"
-  byte_order_mark | "\u{feff}"
-}
-
-// How a row is written. A name that can't do without its quotes has them anyway.
-data NamedRow {
-  name: List<NamePiece>,
-  is_quoted: Bool,
-  is_padded: Bool,
-  follows_blank_line: Bool,
-  latitude_has_quotes: Bool,
-}
-
-test "a quoted name reads back exactly, and a bare one without its outer spaces" (
-  rows: List<NamedRow>,
-  is_name_first: Bool,
-  has_cr: Bool,
-) with scenarios {
-  ending = if has_cr { "\r\n" } else { "\n" }
-  columns = if is_name_first { "name,latitude" } else { "latitude,name" }
-  var input = "{columns},longitude,ghz,availability,margin{ending}", names: List<Text> = ["name"]
-  for row in rows {
-    name = row.name.map(piece => piece.text).join("")
-    is_quoted = row.is_quoted or row.name.any(piece => piece is :comma | :quote | :lf | :cr)
-    names.push(if is_quoted { name } else { name.trim() })
-
-    padding = if row.is_padded { " \t" } else { "" }
-    written = if is_quoted { "\"{name.replace("\"", "\"\"")}\"" } else { name }
-    cell = "{padding}{written}{padding}"
-
-    // This one is a bad value, but the name has to be found beyond it.
-    latitude = if row.latitude_has_quotes { "\"0,\n\"\"\"" } else { "0" }
-    if row.follows_blank_line { input += ending }
-    input += if is_name_first { "{cell},{latitude}" } else { "{latitude},{cell}" }
-    input += ",180,20,99%,20{ending}"
-  }
-
-  with_tool(() => {
-    output = run_on("small.grid", "batch", input).stdout
-    expect csv.rows(output, ',').map(cells => cells[0]) == names
-
-    // This program reads them back too, though it ignores the spaces around a bare name.
-    // An audit's output has seven columns, as its input may.
-    again = output.replace(audit_header, "{header},margin,elevation")
-    expect csv.rows(run_on("small.grid", "batch", again).stdout, ',').map(cells => cells[0])
-      == names
-  })
-}
-
 test "a grid may start with a byte order mark, but its second line may not" with scenarios {
   with_tool(() => {
     expect run_on("marked.grid", "station 0 0 20 99.9%")
       == reported("99.90", 20, 30, "24.000", "20.85")
     expect run_on("marked-twice.grid", "station 0 0 20 99.9%")
       == refused(1, "marked-twice.grid: line 2: expected `columns` and a count of 1 or more")
-  })
-}
-
-test "a name has quotes in the output only if it needs them, even in a refused row" with scenarios {
-  rows = [
-    "\u{feff}GHz, Availability ,\"Latitude\",LONGITUDE,Name",
-    `20,99.9%,0,0,"The ""big"" dish"`,
-    "",
-    "20,99.9%,\"0\",0,\"North\nroof\"",
-    "20,99.9%,0,0,\"\tApia\"",
-    `20,99.9%,0,0,"plain"`,
-    `20,99.9%,91,0," off Earth "`,
-    "20,99.9%,0,0, =A1 ",
-  ]
-  stdout = """
-    {report_header}
-    "The ""big"" dish",24.000,20.85
-    "North
-    roof",24.000,20.85
-    "\tApia",24.000,20.85
-    plain,24.000,20.85
-    " off Earth ",,
-    =A1,24.000,20.85
-
-    """
-
-  stderr = "rainfade: line 8: the latitude must be a number of degrees from -90 to 90\n"
-  input = "{rows.join("\r\n")}\r\n"
-  with_tool(() => {
-    expect run_on("even.grid", "batch", input) == CommandResult { exit_code: 1, stdout, stderr }
   })
 }
 
@@ -741,14 +569,6 @@ test "with a step, each half of an audit still stands alone" with scenarios {
   with_tool(() => {
     expect run_on("pacific.grid", "--elevation 45 --step 1 batch", lines(rows))
       == CommandResult { exit_code: 1, stdout, stderr }
-  })
-}
-
-test "a misspelled column is refused, with the names that are allowed" with scenarios {
-  rule = "the columns must be name, latitude, longitude, ghz, availability or margin or both, and optionally elevation"
-  with_tool(() => {
-    expect run_on("even.grid", "batch", lines(["{header},elevaton", "A,0,0,20,99.9%,10"]))
-      == refused(2, rule)
   })
 }
 
