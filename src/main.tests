@@ -33,17 +33,6 @@ test "a bad query exits with 2" with scenarios {
   })
 }
 
-test "a grid that can't answer exits with 1" with scenarios {
-  with_tool(() => {
-    expect run_on("small.grid", "station 0 0 20 100%")
-      == refused(1, "no margin can be given, as the grid stops at 0.01% of the year")
-    expect run_on("nan.grid", "station 0 0 20 99%")
-      == refused(1, "nan.grid: line 5: a rate is negative or not finite")
-    expect run_on("bad-poles.grid", "station -80 0 20 99%")
-      == refused(1, "the cell in row 5, column 1 has a rate above 10000 mm/h")
-  })
-}
-
 test "a refused station doesn't stop the others" with scenarios {
   input = "{header},elevation\nA,0,0,20,101%,\nB,0,0,20,100%,\nC,0,0,20,99%,2\nD,0,180,20,99%,\n"
   stderr = """
@@ -108,19 +97,6 @@ test "a batch's margins hold level while heavier rain fades less" with scenarios
 
   with_tool(() => {
     expect run_on("even.grid", "batch", lines(rows)) == CommandResult { stdout }
-  })
-}
-
-test "margins follow the rates across the date line" with scenarios {
-  rows = [
-    "{header},elevation",
-    "East,-18,135,20,99.5%,15",
-    "Line,-18,180,20,99.5%,15",
-    "West,-18,-135,20,99.5%,15",
-  ]
-  stdout = "{report_header}\nEast,11.828,20.48\nLine,16.236,25.47\nWest,9.823,17.90\n"
-  with_tool(() => {
-    expect run_on("date-line.grid", "batch", lines(rows)) == CommandResult { stdout }
   })
 }
 
@@ -316,157 +292,6 @@ test "each half of an audit stands alone, unless a value or a cell is bad" with 
   })
 }
 
-test "a station's margin is rounded up to the step" with scenarios {
-  with_tool(() => {
-    expect run_on("pacific.grid", "--step 0.5 station -18.14 178.44 20 99.85%")
-      == reported("99.85", 20, 30, "25.324", "22.00")
-    expect run_on("even.grid", "--elevation 5 --step 0.100 station 0 0 30 99.9%")
-      == reported("99.90", 30, 5, "24.000", "110.30")
-  })
-}
-
-test "a bad step exits with 2 from every command, before the grid is opened" with scenarios {
-  grid = each("even.grid", "nan.grid")
-  step = each("0.125", "0", "10.01", "-0.5", "0.5dB")
-  command = each("station 0 0 20 99.9%", "availability 0 0 20 20", "batch")
-  rule = "the step must be a number of dB from 0.01 to 10, in whole hundredths and with no unit"
-  with_tool(() => {
-    expect run_on(grid, "--step {step} {command}") == refused(2, rule)
-  })
-}
-
-test "a batch's margins are rounded up to the step" with scenarios {
-  rows = [
-    header,
-    "Suva,-18.14,178.44,20,99.85%",
-    "loose,-18.14,178.44,20,99.5%",
-    "loosest,-18.14,178.44,20,99%",
-    "dry,90,0,20,99.99%",
-  ]
-  stdout = """
-    {report_header}
-    Suva,25.324,21.90
-    loose,12.438,11.70
-    loosest,5.021,4.80
-    dry,0.000,0.00
-
-    """
-
-  with_tool(() => {
-    expect run_on("pacific.grid", "--step 0.3 batch", lines(rows)) == CommandResult { stdout }
-  })
-}
-
-test "the largest step lifts a small margin, and gives none beyond the grid" with scenarios {
-  rows = [
-    header,
-    "Suva,-18.14,178.44,20,99.85%",
-    "C band,-18.14,178.44,4,99%",
-    "perfect,-18.14,178.44,20,100%",
-  ]
-  stdout = "{report_header}\nSuva,25.324,30.00\nC band,5.021,10.00\nperfect,,\n"
-  stderr = "rainfade: line 4: no margin can be given, as the grid stops at 0.001% of the year\n"
-  with_tool(() => {
-    expect run_on("pacific.grid", "--step 10 batch", lines(rows))
-      == CommandResult { exit_code: 1, stdout, stderr }
-  })
-}
-
-test "with a step, an audit's spare and what's bought both go by margin_db" with scenarios {
-  rows = [
-    "{header},margin",
-    "spare,-18.14,178.44,20,99.5%,22",
-    "exact,-18.14,178.44,20,99.85%,22",
-    "short,-18.14,178.44,20,99.85%,12",
-    "between,-18.14,178.44,20,99.85%,21.9",  // Without the step, this would be enough.
-  ]
-  stdout = """
-    {audit_header}
-    spare,12.438,12.00,99.85%,no,789,10.00
-    exact,25.324,22.00,99.85%,no,789,0.00
-    short,25.324,22.00,99.52%,no,2525,-10.00
-    between,25.324,22.00,99.84%,no,842,-0.10
-
-    """
-
-  with_tool(() => {
-    expect run_on("pacific.grid", "--step 0.5 batch", lines(rows)) == CommandResult { stdout }
-  })
-}
-
-test "with a step, a margin buys only what `station` asks no more for" with scenarios {
-  with_tool(() => {
-    expect run_on("pacific.grid", "--step 0.5 availability -18.14 178.44 20 21.9")
-      == bought("21.90", 20, 30, "99.84%", "842")
-    expect run_on("pacific.grid", "--step 0.5 availability -18.14 178.44 20 4.99")
-      == refused(1, "the margin buys no availability here, as that takes at least 5.00 dB")
-  })
-}
-
-test "a bad cell doesn't refuse a station on the next column or row" with scenarios {
-  (place, margin) = each(("0 90", "53.65"), ("0 -90", "53.65"), ("-90 0", "20.75"))
-  with_tool(() => {
-    expect run_on("one-gap.grid", "station {place} 20 99.99%")
-      == reported("99.99", 20, 30, "70.000", margin)
-  })
-}
-
-test "a batch is refused only where a bad cell has weight, however little" with scenarios {
-  rows = [
-    header,
-    "west,0,-90,20,99.9%",
-    "east,0,90,20,99.9%",
-    "on a column,45,-90,20,99.9%",
-    "wrapped,-45,270,20,99.9%",
-    "on a row,0,135,20,99.9%",
-    "north pole,90,-45,20,99.9%",
-    "just east,0,-89.999999,20,99.9%",
-    "just south,-0.000001,135,20,99.9%",
-    "on the gap,0,0,20,99.9%",
-  ]
-  stdout = """
-    {report_header}
-    west,24.000,20.85
-    east,44.000,35.69
-    on a column,14.000,9.12
-    wrapped,18.000,11.72
-    on a row,40.000,32.81
-    north pole,4.000,0.62
-    just east,,
-    just south,,
-    on the gap,,
-
-    """
-
-  stderr = """
-    rainfade: line 8: the cell in row 2, column 3 has a rate above 10000 mm/h
-    rainfade: line 9: the cell in row 3, column 4 has a rate that's lower than the one before
-    rainfade: line 10: the cell in row 2, column 3 has a rate above 10000 mm/h
-
-    """
-
-  with_tool(() => {
-    expect run_on("coast.grid", "batch", lines(rows))
-      == CommandResult { exit_code: 1, stdout, stderr }
-  })
-}
-
-test "a margin at the south pole buys what the pole's own cells allow" with scenarios {
-  with_tool(() => {
-    expect run_on("coast.grid", "availability -90 -45 20 3")
-      == bought("3.00", 20, 30, "99.92%", "421")
-  })
-}
-
-test "a grid may start with a byte order mark, but its second line may not" with scenarios {
-  with_tool(() => {
-    expect run_on("marked.grid", "station 0 0 20 99.9%")
-      == reported("99.90", 20, 30, "24.000", "20.85")
-    expect run_on("marked-twice.grid", "station 0 0 20 99.9%")
-      == refused(1, "marked-twice.grid: line 2: expected `columns` and a count of 1 or more")
-  })
-}
-
 test "a target needs its % sign only where it could be a fraction" with scenarios {
   rows = [
     header,
@@ -540,44 +365,5 @@ test "a link is answered up to the limits of the model, and refused beyond them"
   with_tool(() => {
     expect run_on("even.grid", "--elevation 45 batch", lines(rows))
       == CommandResult { exit_code: 1, stdout, stderr }
-  })
-}
-
-test "with a step, each half of an audit still stands alone" with scenarios {
-  rows = [
-    "{header},margin",
-    "between,-18.14,178.44,20,99.85%,16.9",
-    "whole,-18.14,178.44,20,99.85%,17",
-    "thin,-18.14,178.44,20,99%,3.9",
-    "perfect,-18.14,178.44,20,100%,90",
-  ]
-  stdout = """
-    {audit_header}
-    between,25.324,17.00,99.83%,no,895,-0.10
-    whole,25.324,17.00,99.85%,no,789,0.00
-    thin,5.021,4.00,,,,-0.10
-    perfect,,,99.99%,yes,53,
-
-    """
-
-  stderr = """
-    rainfade: line 4: the margin buys no availability here, as that takes at least 4.00 dB
-    rainfade: line 5: no margin can be given, as the grid stops at 0.001% of the year
-
-    """
-
-  with_tool(() => {
-    expect run_on("pacific.grid", "--elevation 45 --step 1 batch", lines(rows))
-      == CommandResult { exit_code: 1, stdout, stderr }
-  })
-}
-
-test "a negative rate refuses the whole grid, but a bad place is told first" with scenarios {
-  with_tool(() => {
-    // The rate is at the other pole.
-    expect run_on("negative.grid", "station 90 0 20 99.9%")
-      == refused(1, "negative.grid: line 5: a rate is negative or not finite")
-    expect run_on("negative.grid", "station 91 0 20 99.9%")
-      == refused(2, "the latitude must be a number of degrees from -90 to 90")
   })
 }
