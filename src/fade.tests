@@ -1,8 +1,7 @@
 import sim
 import tasks
 import ./attenuation { DegreesFromEquator, Elevation, Frequency }
-import ./blend { Fraction }
-import ./curve { Curve }
+import ./site { cell, even_site }
 
 test "the margin is the rain's fade, rounded up" {
   link = Link.new(0.0, 20.0, 30.0)
@@ -82,29 +81,16 @@ test "a second peak stops the program, where margins would fall" {
   expect tasks.isolated(() => margin(model, rate)) fails tasks.StopReport { .. }
 }
 
-// The same rain all around, at 1% and 0.1% of the year.
-fn even_site(common: Amount, rare: Amount) -> Site {
-  cell = Curve { levels: [2_000_000, 3_000_000], amounts: [common, rare] }
-  half = Fraction { part: 1, whole: 2 }
-  Site {
-    north_west: cell,
-    north_east: cell,
-    south_west: cell,
-    south_east: cell,
-    southward: half,
-    eastward: half,
-  }
-}
-
 test "a second peak stops the program, where it would leave commoner rain uncovered" {
   // The search for 59 mm/h meets no pivot that fades more, so its margin alone raises no alarm.
   model = SecondDip { from: 40_000, to: 60_000 }
   expect margin(model, 59_000) == 29_500
-  expect need_at(model, even_site(29_500, 59_000), 1, 9990) == Need { rate: 59_000, margin: 29_500 }
+  expect need_at(model, even_site(cell(29_500, 59_000)), 1, 9990)
+    == Need { rate: 59_000, margin: 29_500 }
 
   // A step of 10 dB would happen to cover that rain, but mustn't hide the fault.
   sim.allow_panics(1)
-  site = even_site(29_501, 59_000)
+  site = even_site(cell(29_501, 59_000))
   step = each(1, 1000)
   expect tasks.isolated(() => need_at(model, site, step, 9990)) fails tasks.StopReport { .. }
 }
@@ -112,7 +98,7 @@ test "a second peak stops the program, where it would leave commoner rain uncove
 test "a margin is rounded up to the step, unless it's a multiple already" {
   link = Link.new(0.0, 20.0, 30.0)
   (step, stepped) = each((1, 944), (16, 944), (25, 950), (943, 1886), (944, 944), (1000, 1000))
-  site = even_site(0, 10_000)
+  site = even_site(cell(0, 10_000))
   expect need_at(link, site, step, 9990) == Need { rate: 10_000, margin: stepped }
   expect need_at(link, site, step, 9900) == Need { rate: 0, margin: 0 }
 }

@@ -1,19 +1,6 @@
 import ./attenuation { DegreesFromEquator, Elevation, Frequency, Link }
-import ./blend { Amount, Fraction }
 import ./curve { Curve }
-
-// The same rain all around.
-fn even_site(cell: Curve) -> Site {
-  half = Fraction { part: 1, whole: 2 }
-  Site {
-    north_west: cell,
-    north_east: cell,
-    south_west: cell,
-    south_east: cell,
-    southward: half,
-    eastward: half,
-  }
-}
+import ./site { even_site }
 
 // Its points are at 1%, 0.1% and 0.01% of the year.
 const wet =

@@ -1,5 +1,5 @@
 // Its points are at 1% and 0.1% of the year.
-fn cell(common: Amount, rare: Amount) -> Curve {
+pub fn cell(common: Amount, rare: Amount) -> Curve {
   Curve { levels: [2_000_000, 3_000_000], amounts: [common, rare] }
 }
 
@@ -14,6 +14,9 @@ fn midway(west: Curve, east: Curve) -> Site {
     eastward: half,
   }
 }
+
+// The same rain all around.
+pub fn even_site(everywhere: Curve) -> Site { midway(everywhere, everywhere) }
 
 test "the rate is interpolated between cells and between levels" {
   site = midway(cell(1000, 10_000), cell(3000, 30_000))
