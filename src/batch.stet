@@ -8,7 +8,7 @@ import ./padded_csv
 import ./purchase { Purchase }
 import ./query { Answer, Audit, NoMargin, Query, Station }
 import ./station_list { Entry, Layout, StationList }
-import ./steps { Step }
+import ./units { Step }
 
 // `table` has a row for each station, in order. Wherever a figure is empty, `problems` has a line
 // that says why. A `warning` isn't a failure.

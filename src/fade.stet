@@ -6,14 +6,7 @@ import ./availability { Availability }
 import ./blend { Amount, max_amount }
 import ./curve { outage_rarity }
 import ./site { Site, commoner_is_never_heavier, stricter_is_never_lighter }
-import ./steps { Step, max_step }
-
-pub type Decibels = Decimal(2)
-
-// A fade or a margin, in the units of Decibels.
-pub type Fade = Int where 0 <= it <= max_fade
-
-const max_fade = 1_000_000_000
+import ./units { Fade, NeededMargin, Step, max_fade }
 
 // The program's only model is a Link. The rules below take any model, so that their proofs can
 // rely on nothing about it, and so that tests can try them on a faulty one.
@@ -31,11 +24,8 @@ pub Link is Model {
 // narrower. It dips, and then climbs for good.
 const peak_rate: Amount = heaviest_light_rain * 1000
 
-// A margin that's been rounded up to a step, which can take it past the deepest Fade.
-pub type Stepped = Int where 0 <= it < max_fade + max_step
-
 // A target's rain rate at a station, and the margin to set for it.
-pub data Need { rate: Amount, margin: Stepped }
+pub data Need { rate: Amount, margin: NeededMargin }
 
 // Returns none if the grid doesn't reach the target.
 pub fn need_at<M: Model>(model: M, site: Site, step: Step, target: Availability) -> Need? {

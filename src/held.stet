@@ -1,10 +1,5 @@
 // The margin that a planner's link budget already holds.
-import ./fade { Decibels }
-
-// In the units of Decibels, so 21.86 dB is 2186.
-pub type Held = Int where 0 <= it <= max_held
-
-const max_held = 10_000_000
+import ./units { Decibels, HeldMargin, max_held }
 
 pub data BadMargin {}
 
@@ -16,17 +11,17 @@ pub BadMargin is Shown {
 
 // Drops any decimals after the second. It works on the digits, since as floats 0.29 is below 0.29,
 // and 6.38999999999999999999 is 6.39.
-pub fn parse(text: Str) -> Held {
+pub fn parse(text: Str) -> HeldMargin {
   claim if Decibels.read(text) is some(written) {
     succeeds == (0 <= written <= 100_000) and if succeeds { result == written.units }
   }
 
-  if Decibels.read(text) is some(exact) { return Held.of(exact.units) else fail BadMargin {} }
+  if Decibels.read(text) is some(exact) { return HeldMargin.of(exact.units) else fail BadMargin {} }
 
   // What's dropped isn't 0, so the margin as written is further from 0 than what's kept.
   kept = read_to_hundredths(text) else fail BadMargin {}
   if text.starts_with("-") or kept.units == max_held { fail BadMargin {} }
-  Held.of(kept.units) else fail BadMargin {}
+  HeldMargin.of(kept.units) else fail BadMargin {}
 }
 
 // Reads a number as if each digit that's worth less than a hundredth were 0.
@@ -42,5 +37,3 @@ fn read_to_hundredths(text: Str) -> Decibels? {
 
   Decibels.read(try kept.utf8())
 }
-
-pub fn format(held: Held) -> Text { Decibels.units(held).text() }

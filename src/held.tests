@@ -1,3 +1,5 @@
+import ./units { format_decibels }
+
 expect parse("20") == 2000
 expect parse("0") == 0
 expect parse("100000") == 10_000_000
@@ -15,9 +17,9 @@ test "an exponent moves the point before any decimals are dropped" {
   expect parse(each("2.18699e1", "218699E-4", "0.000218699e+5", "2186.99e-2", "218699.e-4")) == 2186
 }
 
-test "any margin is read to its hundredths, whatever digits follow" (held: Held, more: u64) {
+test "any margin is read to its hundredths, whatever digits follow" (held: HeldMargin, more: u64) {
   text = "{held / 100}.{(held % 100).zero_pad(2)}"
-  expect parse(text) == held and format(held) == text
+  expect parse(text) == held and format_decibels(held) == text
   if held < 10_000_000 { expect parse("{text}{more}") == held }
 }
 

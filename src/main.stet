@@ -10,9 +10,10 @@ import ./availability
 import ./batch
 import ./climate { Climate }
 import ./elevations
-import ./held { Held }
+import ./held
 import ./query { Query, Station }
-import ./steps { Step }
+import ./steps
+import ./units { HeldMargin, Step, format_decibels }
 
 // Says how much margin a satellite ground station needs against rain, or what a margin buys.
 data Options {
@@ -52,7 +53,7 @@ fn report_station(climate: Climate, query: Query) -> u8 {
   0
 }
 
-fn report_availability(climate: Climate, station: Station, margin: Held) -> u8 {
+fn report_availability(climate: Climate, station: Station, margin: HeldMargin) -> u8 {
   purchase = station.buy(climate, margin) catch e { return io.report(1, "rainfade: {e}") }
   bought = match purchase {
     :bought(bought) => bought
@@ -61,7 +62,7 @@ fn report_availability(climate: Climate, station: Station, margin: Held) -> u8 {
 
   (at_least, at_most) = if bought.is_at_least { ("at least ", "at most ") } else { ("", "") }
   minutes = availability.outage_minutes(bought.availability)
-  Console.print("margin held: {held.format(margin)} dB")
+  Console.print("margin held: {format_decibels(margin)} dB")
   print_link(station)
   Console.print("availability: {at_least}{availability.format(bought.availability)}")
   Console.print("outage: {at_most}{minutes} minutes a year")

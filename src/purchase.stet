@@ -3,19 +3,18 @@ must only panic explicitly
 
 import ./availability { Availability, whole_year }
 import ./curve { outage_rarity }
-import ./fade { Decibels, Model, Stepped, need_at, stricter_never_needs_less }
-import ./held { Held }
+import ./fade { Model, need_at, stricter_never_needs_less }
 import ./site { Site, stricter_is_never_lighter }
-import ./steps { Step }
+import ./units { HeldMargin, NeededMargin, Step, format_decibels }
 
 // `is_at_least` means that the grid reaches no stricter target, so the truth may be better.
 pub data Bought { availability: Availability, is_at_least: Bool }
 
-pub data TooSmall { least: Stepped }
+pub data TooSmall { least: NeededMargin }
 
 pub TooSmall is Shown {
   fn text(self) -> LogLine {
-    "the margin buys no availability here, as that takes at least {Decibels.units(@least)} dB"
+    "the margin buys no availability here, as that takes at least {format_decibels(@least)} dB"
   }
 }
 
@@ -23,7 +22,7 @@ pub type Purchase = bought(Bought) | too_small(TooSmall)
 
 // Finds the strictest target that needs no more than the margin that's held. What a target needs is
 // rounded up to the step, so the part of a margin that's beyond its last whole step buys nothing.
-pub fn best<M: Model>(model: M, site: Site, step: Step, held: Held) -> Purchase {
+pub fn best<M: Model>(model: M, site: Site, step: Step, held: HeldMargin) -> Purchase {
   // **It's bought.** The target needs no more than the margin.
   claim if result is :bought(bought) {
     need_at(model, site, step, bought.availability) is some(need) and need.margin <= held
@@ -120,8 +119,8 @@ pub proof fn more_never_buys_less<M: Model>(
   model: M,
   site: Site,
   step: Step,
-  small: Held,
-  large: Held,
+  small: HeldMargin,
+  large: HeldMargin,
 ) {
   require small <= large
 
@@ -136,7 +135,7 @@ pub proof fn meets_what_it_reaches<M: Model>(
   model: M,
   site: Site,
   step: Step,
-  held: Held,
+  held: HeldMargin,
   target: Availability,
 ) {
   claim if need_at(model, site, step, target) returns some(need)

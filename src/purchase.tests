@@ -42,7 +42,7 @@ test "a grid that only lists all of the year gives at least 0%" {
 }
 
 // Tries every target, and doesn't suppose that their margins are in order.
-fn plain_best(margins: [Stepped?], held: Held) -> Purchase {
+fn plain_best(margins: [NeededMargin?], held: HeldMargin) -> Purchase {
   strictest = margins.find_last_where(given => given is some(margin) and margin <= held) else {
     least = margins.filter_map(given => given).min() else panic("some target gets a margin")
     return :too_small(TooSmall { least })
@@ -74,7 +74,7 @@ test "the search agrees with trying every target" (
     amounts: [common, Int(common) + rise],
   })
 
-  margins: List<Stepped?> =
+  margins: List<NeededMargin?> =
     List.filled_by(10_001, each_target => need_at(link, site, step, each_target)?.margin)
 
   // The margins that matter are those on either side of one that a target needs.

@@ -2,11 +2,10 @@
 import ./attenuation { Elevation, Frequency, Link }
 import ./availability { Availability }
 import ./climate { BadGrid, Climate, Rate }
-import ./fade { Decibels, Model, Need }
+import ./fade { Model, Need }
 import ./globe { Place }
-import ./held { Held }
 import ./purchase { Purchase }
-import ./steps { Step }
+import ./units { Decibels, HeldMargin, Step }
 
 pub data Station { place: Place, frequency: Frequency, elevation: Elevation, step: Step }
 
@@ -117,7 +116,7 @@ pub fn Query.answer(self, climate: Climate) -> Answer {
   Answer.of(need)
 }
 
-pub fn Station.buy(self, climate: Climate, margin: Held) -> Purchase {
+pub fn Station.buy(self, climate: Climate, margin: HeldMargin) -> Purchase {
   // **The right place, link, step and margin.** The rules about `best` hold of what's returned.
   claim before Climate.site(_, place) { place == @place }
   claim if succeeds {
@@ -133,7 +132,7 @@ pub fn Station.buy(self, climate: Climate, margin: Held) -> Purchase {
 pub data Audit { answer: Answer?, purchase: Purchase, spare: Decibels? }
 
 // Compares the margin that's held with the one that the target needs.
-pub fn Query.audit(self, climate: Climate, margin: Held) -> Audit {
+pub fn Query.audit(self, climate: Climate, margin: HeldMargin) -> Audit {
   // Each half is what it would be alone, and only a bad cell refuses both.
   claim before Climate.site(_, place) { place == @station.place }
   claim if fails { Climate.site failed _ }

@@ -1,10 +1,5 @@
 // The steps in which a planner's equipment can set a margin.
-import ./fade { Decibels }
-
-// In the units of Decibels, so 0.5 dB is 50.
-pub type Step = Int where 1 <= it <= max_step
-
-pub const max_step = 1000
+import ./units { Decibels, Step }
 
 pub data BadStep {}
 

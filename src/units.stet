@@ -1,0 +1,24 @@
+// The units that margins are worked out in. They're whole numbers, so that rounding can't spoil a
+// bound or an order.
+//
+// Four types count hundredths of a dB, so 21.86 dB is 2186 in each:
+// - A Fade is what some rain takes from the signal.
+// - A Step is how finely the planner's equipment can set a margin.
+// - A NeededMargin is what a target asks for: the deepest Fade that it has to cover, rounded up to
+//   a multiple of the Step.
+// - A HeldMargin is what the planner already has. It's never rounded to the Step.
+//
+// Decibels is the same count with its decimal point, and is only for reading and printing.
+must only panic explicitly
+
+pub type Fade = Int where 0 <= it <= max_fade
+pub type Step = Int where 1 <= it <= max_step
+pub type NeededMargin = Int where 0 <= it < max_fade + max_step
+pub type HeldMargin = Int where 0 <= it <= max_held
+pub type Decibels = Decimal(2)
+
+pub const max_fade = 1_000_000_000
+const max_step = 1000
+pub const max_held = 10_000_000
+
+pub fn format_decibels(hundredths: Int) -> Text { Decibels.units(hundredths).text() }
