@@ -1,17 +1,13 @@
 // Linear interpolation in whole numbers, so that rounding can't spoil a bound or an order.
 must only panic explicitly
 
-// A rain rate, in thousandths of a mm/h.
-pub type Amount = Int where 0 <= it <= max_amount
-
-// It's about four times the heaviest minute of rain on record, so more is a code for "no data".
-pub const max_amount = 10_000_000
+import ./units { Rate }
 
 // How far a point is along the way from one neighbour to the next.
 pub data Fraction { part: u32, whole: u32 } where part <= whole, whole > 0
 
 // Rounds up, since a margin that's a little too large does no harm.
-pub fn blend(start: Amount, end: Amount, along: Fraction) -> Amount {
+pub fn blend(start: Rate, end: Rate, along: Fraction) -> Rate {
   claim min(start, end) <= result <= max(start, end)
   claim (result - 1) * along.whole
     < start * (along.whole - along.part) + end * along.part
@@ -21,7 +17,7 @@ pub fn blend(start: Amount, end: Amount, along: Fraction) -> Amount {
 }
 
 // Further along a rising line is never lower.
-pub proof fn rises_along(start: Amount, end: Amount, near: Fraction, far: Fraction) {
+pub proof fn rises_along(start: Rate, end: Rate, near: Fraction, far: Fraction) {
   require start <= end, near.whole == far.whole, near.part <= far.part
 
   claim blend(start, end, near) <= blend(start, end, far)
@@ -29,10 +25,10 @@ pub proof fn rises_along(start: Amount, end: Amount, near: Fraction, far: Fracti
 
 // Raising either end of a line never lowers a point on it.
 pub proof fn rises_with_its_ends(
-  start: Amount,
-  end: Amount,
-  new_start: Amount,
-  new_end: Amount,
+  start: Rate,
+  end: Rate,
+  new_start: Rate,
+  new_end: Rate,
   along: Fraction,
 ) {
   require start <= new_start, end <= new_end

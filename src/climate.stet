@@ -1,16 +1,13 @@
 // Fetches the cells around a place from a loaded grid, and refuses any that isn't a rain curve.
 import grants
 import system
-import ./blend { Amount, max_amount }
 import ./curve { Curve, Levels, Rarity, rarity_of }
 import ./globe { Place, has_weight, surroundings }
 import ./grid_file { GridFile, GridFiles, Shape }
 import ./site { Site }
+import ./units { Rate, max_rate }
 
-// A rain curve's amounts are the units of this, which is in mm/h.
-pub type Rate = Decimal(3)
-
-const max_mm_per_hour = F64(max_amount) / 1000.0
+const max_mm_per_hour = F64(max_rate) / 1000.0
 
 pub type BadGrid =
   | unreadable(reason: Text)
@@ -105,26 +102,24 @@ pub fn Climate.site(self, place: Place) -> Site {
 
 // The C module was asked for this row and column, and gave the curve's rates, none too heavy.
 spec fn was_read(curve: Curve, row: Int, column: Int) -> Bool {
-  any GridFiles.rates(_, asked_row, asked_column) returned rates {
+  any GridFiles.rates(_, asked_row, asked_column) returned raw_rates {
     asked_row == row
       and asked_column == column
-      and curve.amounts.size == rates.size
-      and every level, rate in rates { rate <= 10_000.0 and is_nearest(curve.amounts[level], rate) }
+      and curve.rates.size == raw_rates.size
+      and every level, raw in raw_rates { raw <= 10_000.0 and is_nearest(curve.rates[level], raw) }
   }
 }
 
 // The C module gave this row and column a rate that's too heavy, or lower than the one before.
 spec fn was_faulty(row: Int, column: Int) -> Bool {
-  any GridFiles.rates(_, asked_row, asked_column) returned rates {
-    asked_row == row
-      and asked_column == column
-      and any level, rate in rates { rate > 10_000.0 or (level > 0 and rate < rates[level - 1]) }
+  any GridFiles.rates(_, asked_row, asked_column) returned raw_rates {
+    asked_row == row and asked_column == column and any level, raw in raw_rates {
+      raw > 10_000.0 or (level > 0 and raw < raw_rates[level - 1])
+    }
   }
 }
 
-spec fn is_nearest(amount: Amount, mm_per_hour: F64) -> Bool {
-  (F64(amount) - mm_per_hour * 1000.0).abs() <= 0.500001
-}
+spec fn is_nearest(rate: Rate, raw: F64) -> Bool { (F64(rate) - raw * 1000.0).abs() <= 0.500001 }
 
 fn Climate.cell(self, row: Size, column: Size) -> Curve {
   proved require row < @shape.rows and column < @shape.columns
@@ -138,30 +133,31 @@ fn Climate.cell(self, row: Size, column: Size) -> Curve {
     fails BadGrid.too_heavy(row, column) or fails BadGrid.out_of_order(row, column)
   }
 
-  rates = @file.rates(row, column)
-  amounts = rates.map(rate => thousandths(rate) else fail BadGrid.too_heavy(row, column))
-  if amounts.size != @levels.size { panic("the C module gives one rate for each percentage") }
-  if not amounts.is_sorted() {
+  raw_rates = @file.rates(row, column)
+  rates = raw_rates.map(raw => thousandths(raw) else fail BadGrid.too_heavy(row, column))
+  if rates.size != @levels.size { panic("the C module gives one rate for each percentage") }
+  if not rates.is_sorted() {
     // Rounding can't have put them out of order, so the fault is in C's rates.
-    prove every level in 1..rates.size {
-      if rates[level - 1] <= rates[level] { amounts[level - 1] <= amounts[level] }
+    prove every level in 1..raw_rates.size {
+      if raw_rates[level - 1] <= raw_rates[level] { rates[level - 1] <= rates[level] }
     } by {
-      rounding_keeps_order(rates[level - 1], rates[level])
+      rounding_keeps_order(raw_rates[level - 1], raw_rates[level])
     }
 
     fail BadGrid.out_of_order(row, column)
   }
 
-  Curve { levels: @levels, amounts }
+  Curve { levels: @levels, rates }
 }
 
-fn thousandths(rate: F64) -> Amount? {
-  proved require rate.is_finite() and rate >= 0.0
-  claim (result is none) == (rate > 10_000.0)
-  claim if result is some(amount) { is_nearest(amount, rate) }
+// Rounds a raw rate, which is the C module's float in mm/h. Returns none for "no data".
+fn thousandths(raw: F64) -> Rate? {
+  proved require raw.is_finite() and raw >= 0.0
+  claim (result is none) == (raw > 10_000.0)
+  claim if result is some(rate) { is_nearest(rate, raw) }
 
-  if rate > max_mm_per_hour { return none }
-  Amount.of(try (rate * 1000.0).round().to_int())
+  if raw > max_mm_per_hour { return none }
+  Rate.of(try (raw * 1000.0).round().to_int())
 }
 
 proof fn rounding_keeps_order(light: F64, heavy: F64) {

@@ -1,7 +1,7 @@
 fn open_climate(name: Str) -> Climate { Climate.open(grants.readable("testdata/grids"), name) }
 
 // These grids list 1% and 0.01% of the year.
-fn Climate.rates(self, latitude: Str, longitude: Str) -> List<Amount> {
+fn Climate.rates(self, latitude: Str, longitude: Str) -> List<Rate> {
   site = @site(Place.parse(latitude, longitude))
   [9900, 9999].map(target => site.rate(target) else panic("the grid lists that percentage"))
 }

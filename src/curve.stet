@@ -2,7 +2,8 @@
 must only panic explicitly
 
 import ./availability { Availability, whole_year }
-import ./blend { Amount, Fraction, blend, rises_along }
+import ./blend { Fraction, blend, rises_along }
+import ./units { Rate }
 
 // A share of the year on a logarithmic scale, along which rain curves are nearly straight. All of
 // the year is 0, and each factor of ten adds a million. The smallest float fits.
@@ -28,46 +29,46 @@ pub fn outage_rarity(target: Availability) -> Rarity? { outage_rarities.get(targ
 // The shares of the year that a curve has points for, commonest first.
 pub type Levels = List<Rarity> where it.size > 0, every i in 1..it.size { it[i - 1] < it[i] }
 
-// Each amount is exceeded for its level's share of the year, so a rarer one is never smaller.
-pub data Curve { levels: Levels, amounts: List<Amount> }
-  where amounts.size == levels.size, amounts.is_sorted()
+// Each rate is exceeded for its level's share of the year, so a rarer one is never smaller.
+pub data Curve { levels: Levels, rates: List<Rate> }
+  where rates.size == levels.size, rates.is_sorted()
 
-// Returns the amount that's exceeded no more often than the target allows, or none if the curve
+// Returns the rate that's exceeded no more often than the target allows, or none if the curve
 // doesn't reach that far.
-pub fn Curve.invert(self, target: Availability) -> Amount? {
+pub fn Curve.invert(self, target: Availability) -> Rate? {
   claim (result is not none)
     == (outage_rarity(target) is some(rarity) and rarity <= @levels[@levels.size - 1])
-  claim if result is some(amount) {
-    outage_rarity(target) is some(rarity) and @passes_through(rarity, amount)
+  claim if result is some(rate) {
+    outage_rarity(target) is some(rarity) and @passes_through(rarity, rate)
   }
 
-  @amount_at(try outage_rarity(target))
+  @rate_at(try outage_rarity(target))
 }
 
 // The curve is level up to its first point, and then straight from each point to the next. The
-// amount is on it, or less than one above.
-spec fn Curve.passes_through(self, rarity: Rarity, amount: Int) -> Bool {
-  if rarity <= @levels[0] { return amount == @amounts[0] }
+// rate is on it, or less than one above.
+spec fn Curve.passes_through(self, rarity: Rarity, rate: Int) -> Bool {
+  if rarity <= @levels[0] { return rate == @rates[0] }
   any i in 1..@levels.size {
     @levels[i - 1] < rarity <= @levels[i]
-      and (amount - 1) * (@levels[i] - @levels[i - 1])
-        < @amounts[i - 1] * (@levels[i] - rarity) + @amounts[i] * (rarity - @levels[i - 1])
-        <= amount * (@levels[i] - @levels[i - 1])
+      and (rate - 1) * (@levels[i] - @levels[i - 1])
+        < @rates[i - 1] * (@levels[i] - rarity) + @rates[i] * (rarity - @levels[i - 1])
+        <= rate * (@levels[i] - @levels[i - 1])
   }
 }
 
-fn Curve.amount_at(self, rarity: Rarity) -> Amount? {
+fn Curve.rate_at(self, rarity: Rarity) -> Rate? {
   claim (result is not none) == (rarity <= @levels[@levels.size - 1])
-  claim if result is some(amount) { @passes_through(rarity, amount) }
-  claim if result is some(amount) {
+  claim if result is some(rate) { @passes_through(rarity, rate) }
+  claim if result is some(rate) {
     every i, level in @levels {
-      if level <= rarity { @amounts[i] <= amount }
+      if level <= rarity { @rates[i] <= rate }
     }
   }
 
-  claim if result is some(amount) {
+  claim if result is some(rate) {
     every i, level in @levels {
-      if level >= rarity { @amounts[i] >= amount }
+      if level >= rarity { @rates[i] >= rate }
     }
   }
 
@@ -75,9 +76,9 @@ fn Curve.amount_at(self, rarity: Rarity) -> Amount? {
   next = try @first_reaching(rarity)
 
   // Nothing is known about commoner rain, except that it's no heavier.
-  if next == 0 { return @amounts[0] }
+  if next == 0 { return @rates[0] }
 
-  blend(@amounts[next - 1], @amounts[next], progress(@levels[next - 1], rarity, @levels[next]))
+  blend(@rates[next - 1], @rates[next], progress(@levels[next - 1], rarity, @levels[next]))
 }
 
 fn Curve.first_reaching(self, rarity: Rarity) -> Int? {
@@ -117,24 +118,24 @@ proof fn stricter_is_rarer(loose: Availability, strict: Availability) {
 proof fn rarer_is_never_less(curve: Curve, common: Rarity, rare: Rarity) {
   require common <= rare
 
-  claim if curve.amount_at(common) is some(less) and curve.amount_at(rare) is some(more) {
+  claim if curve.rate_at(common) is some(less) and curve.rate_at(rare) is some(more) {
     less <= more
   }
 
   if curve.first_reaching(common) is some(i) and curve.first_reaching(rare) is some(j) {
     if i < j {
-      // One of the curve's points lies between them. It's no lower than the commoner amount,
-      prove curve.amount_at(common) is some(less) and less <= curve.amounts[i]
+      // One of the curve's points lies between them. It's no lower than the commoner rate,
+      prove curve.rate_at(common) is some(less) and less <= curve.rates[i]
 
       // and no higher than the rarer one.
-      prove curve.amount_at(rare) is some(more) and curve.amounts[i] <= more
+      prove curve.rate_at(rare) is some(more) and curve.rates[i] <= more
     } else if i > 0 {
       // Both are on the same straight piece.
       spec start = curve.levels[i - 1]
       spec end = curve.levels[i]
       rises_along(
-        curve.amounts[i - 1],
-        curve.amounts[i],
+        curve.rates[i - 1],
+        curve.rates[i],
         progress(start, common, end),
         progress(start, rare, end),
       )

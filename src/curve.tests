@@ -1,11 +1,11 @@
-fn curve_of(points: [(F64, Amount)]) -> Curve {
+fn curve_of(points: [(F64, Rate)]) -> Curve {
   levels = points.map(point => rarity_of(point.0) else panic("that's a percentage"))
-  Curve { levels, amounts: points.map(point => point.1) }
+  Curve { levels, rates: points.map(point => point.1) }
 }
 
 const temperate = curve_of([(1.0, 2000), (0.1, 12_000), (0.01, 42_000), (0.001, 100_000)])
 
-test "a target that's on the curve gives that point's amount" {
+test "a target that's on the curve gives that point's rate" {
   expect temperate.invert(9900) == 2000
   expect temperate.invert(9990) == 12_000
   expect temperate.invert(9999) == 42_000
@@ -14,7 +14,7 @@ test "a target that's on the curve gives that point's amount" {
 // 0.05% is log10(2), or 0.30103, of the way from 0.1% to 0.01%.
 expect temperate.invert(9995) == 21_031
 
-test "a target that's looser than the curve gives its first amount" {
+test "a target that's looser than the curve gives its first rate" {
   expect temperate.invert(each(0, 5000, 9899)) == 2000
 }
 

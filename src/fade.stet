@@ -3,17 +3,16 @@ must only panic explicitly
 
 import ./attenuation { Link, heaviest_light_rain }
 import ./availability { Availability }
-import ./blend { Amount, max_amount }
 import ./curve { outage_rarity }
 import ./site { Site, commoner_is_never_heavier, stricter_is_never_lighter }
-import ./units { Fade, NeededMargin, Step, max_fade }
+import ./units { Fade, NeededMargin, Rate, Step, max_fade, max_rate }
 
 // The program's only model is a Link. The rules below take any model, so that their proofs can
 // rely on nothing about it, and so that tests can try them on a faulty one.
-pub trait Model { fade(self, rate: Amount) -> Fade }
+pub trait Model { fade(self, rate: Rate) -> Fade }
 
 pub Link is Model {
-  fn fade(self, rate: Amount) -> Fade {
+  fn fade(self, rate: Rate) -> Fade {
     hundredths = (@decibels(F64(rate) / 1000.0) * 100.0).ceil()
     hundredths.to_int(0, max_fade)
       else panic("the heaviest rain that's allowed has a fade that fits")
@@ -22,10 +21,10 @@ pub Link is Model {
 
 // On a long, low path the model's fade peaks where light rain ends, since a heavier storm is
 // narrower. It dips, and then climbs for good.
-const peak_rate: Amount = heaviest_light_rain * 1000
+const peak_rate: Rate = heaviest_light_rain * 1000
 
 // A target's rain rate at a station, and the margin to set for it.
-pub data Need { rate: Amount, margin: NeededMargin }
+pub data Need { rate: Rate, margin: NeededMargin }
 
 // Returns none if the grid doesn't reach the target.
 pub fn need_at<M: Model>(model: M, site: Site, step: Step, target: Availability) -> Need? {
@@ -74,7 +73,7 @@ fn has_second_peak() -> never { panic("the model's fade has only one peak") }
 //
 // Only trying every lighter rate could find that for any model. So the margin comes from a search
 // that keeps margins in order whatever the model, and is then checked against this rain's fade.
-pub fn margin<M: Model>(model: M, rate: Amount) -> Fade {
+pub fn margin<M: Model>(model: M, rate: Rate) -> Fade {
   // **Enough.** It covers this rain, and all that's lighter.
   claim model.fade(rate) <= result
   claim if has_one_peak(model, rate) {
@@ -86,18 +85,18 @@ pub fn margin<M: Model>(model: M, rate: Amount) -> Fade {
   // **No more than that.**
   claim any lighter in 0..=rate { model.fade(lighter) == result }
 
-  found = fade_in_order(model, rate, 0, max_amount)
+  found = fade_in_order(model, rate, 0, max_rate)
   if found != fade_at_peak_or_end(model, rate) { has_second_peak() }
   found
 }
 
-fn fade_at_peak_or_end<M: Model>(model: M, rate: Amount) -> Fade {
+fn fade_at_peak_or_end<M: Model>(model: M, rate: Rate) -> Fade {
   max(model.fade(min(rate, peak_rate)), model.fade(rate))
 }
 
 // Bisects from `low` to `high` down to the rate. Each pivot's fade is a ceiling for the rain below
 // it, and a floor for the rain above. Any two rates part at some pivot, which keeps them in order.
-fn fade_in_order<M: Model>(model: M, rate: Amount, low: Amount, high: Amount) -> Fade {
+fn fade_in_order<M: Model>(model: M, rate: Rate, low: Rate, high: Rate) -> Fade {
   require low <= rate <= high
   decreases high - low
 
@@ -112,7 +111,7 @@ fn fade_in_order<M: Model>(model: M, rate: Amount, low: Amount, high: Amount) ->
 }
 
 // The peak comes first, so that it's the floor for the dip, and the dip is no ceiling for it.
-fn pivot_of(low: Amount, high: Amount) -> Amount {
+fn pivot_of(low: Rate, high: Rate) -> Rate {
   claim if low <= high { low <= result <= high }
 
   if low <= peak_rate <= high { peak_rate } else { (low + high) / 2 }
@@ -160,17 +159,11 @@ pub proof fn stricter_never_needs_less<M: Model>(
 
   stricter_is_never_lighter(site, loose, strict)
   if site.rate(loose) is some(light) and site.rate(strict) is some(heavy) {
-    search_keeps_order(model, light, heavy, 0, max_amount)
+    search_keeps_order(model, light, heavy, 0, max_rate)
   }
 }
 
-proof fn search_keeps_order<M: Model>(
-  model: M,
-  light: Amount,
-  heavy: Amount,
-  low: Amount,
-  high: Amount,
-) {
+proof fn search_keeps_order<M: Model>(model: M, light: Rate, heavy: Rate, low: Rate, high: Rate) {
   require low <= light <= heavy <= high
   decreases high - low
 
@@ -187,14 +180,14 @@ proof fn search_keeps_order<M: Model>(
 
 // Up to this rate, the fade only falls after the peak, and while it's no deeper than there. The
 // prover can't follow a Link's powers and logarithms, so the tests check this instead.
-pub spec fn has_one_peak<M: Model>(model: M, heaviest: Amount) -> Bool {
+pub spec fn has_one_peak<M: Model>(model: M, heaviest: Rate) -> Bool {
   every rate in 0..heaviest {
     model.fade(rate) <= model.fade(rate + 1)
       or (rate >= peak_rate and model.fade(rate) <= model.fade(peak_rate))
   }
 }
 
-proof fn deepest_is_at_peak_or_end<M: Model>(model: M, rate: Amount) {
+proof fn deepest_is_at_peak_or_end<M: Model>(model: M, rate: Rate) {
   require has_one_peak(model, rate)
 
   claim every lighter in 0..=rate {
@@ -205,10 +198,10 @@ proof fn deepest_is_at_peak_or_end<M: Model>(model: M, rate: Amount) {
 }
 
 // **No false alarm.** A model with one peak always passes the check in `margin`.
-pub proof fn one_peak_passes_the_check<M: Model>(model: M, rate: Amount) {
-  require has_one_peak(model, max_amount)
+pub proof fn one_peak_passes_the_check<M: Model>(model: M, rate: Rate) {
+  require has_one_peak(model, max_rate)
 
-  claim if fade_in_order(model, rate, 0, max_amount) returns found {
+  claim if fade_in_order(model, rate, 0, max_rate) returns found {
     found == fade_at_peak_or_end(model, rate)
   }
 
@@ -216,13 +209,13 @@ pub proof fn one_peak_passes_the_check<M: Model>(model: M, rate: Amount) {
   if rate < peak_rate { one_side_is_exact(model, rate, 0, peak_rate - 1) }
 
   // Above the peak, the first pivot's floor fills in the dip.
-  if rate > peak_rate { one_side_is_exact(model, rate, peak_rate + 1, max_amount) }
+  if rate > peak_rate { one_side_is_exact(model, rate, peak_rate + 1, max_rate) }
   deepest_is_at_peak_or_end(model, peak_rate)
 }
 
 // **No false alarm.** It always passes the check in `need_at` too.
 pub proof fn one_peak_covers_commoner_rain<M: Model>(model: M, site: Site, target: Availability) {
-  require has_one_peak(model, max_amount)
+  require has_one_peak(model, max_rate)
 
   claim if site.rate(target) is some(rate) and margin(model, rate) returns found {
     covers_commoner_rain(model, site, target, found)
@@ -240,8 +233,8 @@ pub proof fn one_peak_covers_commoner_rain<M: Model>(model: M, site: Site, targe
 }
 
 // On either side of the peak, no pivot changes a fade, except within the dip.
-proof fn one_side_is_exact<M: Model>(model: M, rate: Amount, low: Amount, high: Amount) {
-  require has_one_peak(model, max_amount)
+proof fn one_side_is_exact<M: Model>(model: M, rate: Rate, low: Rate, high: Rate) {
+  require has_one_peak(model, max_rate)
   require low <= rate <= high, high < peak_rate or low > peak_rate
   decreases high - low
 

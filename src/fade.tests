@@ -54,21 +54,21 @@ test "a margin is the deepest fade on the low paths where the model dips" {
 }
 
 // A faulty model, whose fade is the rate itself except in a second dip.
-data SecondDip { from: Amount, to: Amount }
+data SecondDip { from: Rate, to: Rate }
 
 SecondDip is Model {
-  fn fade(self, rate: Amount) -> Fade {
+  fn fade(self, rate: Rate) -> Fade {
     if @from <= rate <= @to { rate / 2 } else { rate }
   }
 }
 
 test "the search keeps a faulty model's margins in order" (
   model: SecondDip,
-  first: Amount,
-  second: Amount,
+  first: Rate,
+  second: Rate,
 ) {
   rates = [first, second, model.from, max(model.from - 1, 0), model.to].sorted()
-  expect rates.map(rate => fade_in_order(model, rate, 0, max_amount)).is_sorted()
+  expect rates.map(rate => fade_in_order(model, rate, 0, max_rate)).is_sorted()
 }
 
 test "a second peak stops the program, where margins would fall" {

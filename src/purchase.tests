@@ -4,7 +4,7 @@ import ./site { even_site }
 
 // Its points are at 1%, 0.1% and 0.01% of the year.
 const wet =
-  even_site(Curve { levels: [2_000_000, 3_000_000, 4_000_000], amounts: [4000, 24_000, 70_000] })
+  even_site(Curve { levels: [2_000_000, 3_000_000, 4_000_000], rates: [4000, 24_000, 70_000] })
 
 fn exactly(availability: Availability) -> Purchase {
   :bought(Bought { availability, is_at_least: false })
@@ -37,7 +37,7 @@ test "with a step, a margin buys only what its whole steps do" {
 }
 
 test "a grid that only lists all of the year gives at least 0%" {
-  site = even_site(Curve { levels: [0], amounts: [0] })
+  site = even_site(Curve { levels: [0], rates: [0] })
   expect best(Link.new(0.0, 20.0, 30.0), site, 1, 0) == at_least(0)
 }
 
@@ -71,7 +71,7 @@ test "the search agrees with trying every target" (
   start = Int(first_level) * 50
   site = even_site(Curve {
     levels: [start, start + 1 + Int(gap) * 50],
-    amounts: [common, Int(common) + rise],
+    rates: [common, Int(common) + rise],
   })
 
   margins: List<NeededMargin?> =

@@ -1,11 +1,11 @@
 // A planner's question about one station, and its answer.
 import ./attenuation { Elevation, Frequency, Link }
 import ./availability { Availability }
-import ./climate { BadGrid, Climate, Rate }
+import ./climate { BadGrid, Climate }
 import ./fade { Model, Need }
 import ./globe { Place }
 import ./purchase { Purchase }
-import ./units { Decibels, HeldMargin, Step }
+import ./units { Decibels, HeldMargin, MmPerHour, Step }
 
 pub data Station { place: Place, frequency: Frequency, elevation: Elevation, step: Step }
 
@@ -59,10 +59,10 @@ pub fn Query.parse(station: Station, target: Str) -> Query {
 
 fn parse_frequency(text: Str) -> Frequency? { Frequency.of(try text.to_float()) }
 
-pub data Answer { rate: Rate, margin: Decibels }
+pub data Answer { rate: MmPerHour, margin: Decibels }
 
 fn Answer.of(need: Need) -> Answer {
-  Answer { rate: Rate.units(need.rate), margin: Decibels.units(need.margin) }
+  Answer { rate: MmPerHour.units(need.rate), margin: Decibels.units(need.margin) }
 }
 
 pub type NoMargin = bad_grid(BadGrid) | too_strict(rarest_percent: F64)

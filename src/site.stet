@@ -2,8 +2,9 @@
 must only panic explicitly
 
 import ./availability { Availability }
-import ./blend { Amount, Fraction, blend, rises_with_its_ends }
+import ./blend { Fraction, blend, rises_with_its_ends }
 import ./curve { Curve, outage_rarity, stricter_is_never_less }
+import ./units { Rate }
 
 pub data Site {
   north_west: Curve,
@@ -18,7 +19,7 @@ pub data Site {
     south_east.levels == north_west.levels
 
 // One rate from each of the four cells.
-data Corners { north_west: Amount, north_east: Amount, south_west: Amount, south_east: Amount }
+data Corners { north_west: Rate, north_east: Rate, south_west: Rate, south_east: Rate }
 
 spec fn Corners.span(self, rate: Int) -> Bool {
   (@north_west <= rate or @north_east <= rate or @south_west <= rate or @south_east <= rate)
@@ -44,7 +45,7 @@ spec fn Site.is_blend(self, cells: Corners, rate: Int) -> Bool {
 // The rate that's exceeded as often as the target allows, or none if the grid doesn't reach that
 // far. Blending the cells' curves before inverting would round differently, and could leave their
 // range.
-pub fn Site.rate(self, target: Availability) -> Amount? {
+pub fn Site.rate(self, target: Availability) -> Rate? {
   claim (result is not none) == (@north_west.invert(target) is not none)
   claim if result is some(rate) { @rates_at_target(target) is some(cells) and cells.span(rate) }
   claim if result is some(rate) {
@@ -74,15 +75,15 @@ pub proof fn stricter_is_never_lighter(site: Site, loose: Availability, strict: 
 }
 
 // The station's rain at one of the grid's percentages.
-pub fn Site.rain_at_level(self, level: Size) -> Amount {
+pub fn Site.rain_at_level(self, level: Size) -> Rate {
   require level < @north_west.levels.size
 
   claim @is_blend(
     Corners {
-      north_west: @north_west.amounts[level],
-      north_east: @north_east.amounts[level],
-      south_west: @south_west.amounts[level],
-      south_east: @south_east.amounts[level],
+      north_west: @north_west.rates[level],
+      north_east: @north_east.rates[level],
+      south_west: @south_west.rates[level],
+      south_east: @south_east.rates[level],
     },
     result,
   )
@@ -107,10 +108,10 @@ fn Site.rates_at_level(self, level: Size) -> Corners {
   require level < @north_west.levels.size
 
   Corners {
-    north_west: @north_west.amounts[level],
-    north_east: @north_east.amounts[level],
-    south_west: @south_west.amounts[level],
-    south_east: @south_east.amounts[level],
+    north_west: @north_west.rates[level],
+    north_east: @north_east.rates[level],
+    south_west: @south_west.rates[level],
+    south_east: @south_east.rates[level],
   }
 }
 
@@ -123,7 +124,7 @@ fn Site.rates_at_target(self, target: Availability) -> Corners? {
   }
 }
 
-fn Site.interpolate(self, cells: Corners) -> Amount {
+fn Site.interpolate(self, cells: Corners) -> Rate {
   claim cells.span(result)
   claim @is_blend(cells, result)
 

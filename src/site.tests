@@ -1,6 +1,6 @@
 // Its points are at 1% and 0.1% of the year.
-pub fn cell(common: Amount, rare: Amount) -> Curve {
-  Curve { levels: [2_000_000, 3_000_000], amounts: [common, rare] }
+pub fn cell(common: Rate, rare: Rate) -> Curve {
+  Curve { levels: [2_000_000, 3_000_000], rates: [common, rare] }
 }
 
 fn midway(west: Curve, east: Curve) -> Site {

@@ -1,6 +1,19 @@
-// The units that margins are worked out in. They're whole numbers, so that rounding can't spoil a
-// bound or an order.
-//
+// The units of rain rates and of margins. Both are worked out in whole numbers, so that rounding
+// can't spoil a bound or an order.
+must only panic explicitly
+
+// ## Rain
+
+// In thousandths of a mm/h, so 42.297 mm/h is 42297.
+pub type Rate = Int where 0 <= it <= max_rate
+
+// It's about four times the heaviest minute of rain on record, so more is a code for "no data".
+pub const max_rate = 10_000_000
+
+// A Rate with its decimal point, which is only for printing.
+pub type MmPerHour = Decimal(3)
+
+// ## Margins
 // Four types count hundredths of a dB, so 21.86 dB is 2186 in each:
 // - A Fade is what some rain takes from the signal.
 // - A Step is how finely the planner's equipment can set a margin.
@@ -9,7 +22,6 @@
 // - A HeldMargin is what the planner already has. It's never rounded to the Step.
 //
 // Decibels is the same count with its decimal point, and is only for reading and printing.
-must only panic explicitly
 
 pub type Fade = Int where 0 <= it <= max_fade
 pub type Step = Int where 1 <= it <= max_step

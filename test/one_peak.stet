@@ -1,8 +1,8 @@
 // Checks the real model for `has_one_peak`, which the proofs in src/fade.stet can't show. This is a
 // script, as it takes hundreds of millions of fades.
 import /src/attenuation { DegreesFromEquator, Elevation, Frequency, Link }
-import /src/blend { max_amount }
 import /src/fade { Model }
+import /src/units { max_rate }
 
 // Goes from no rain up to the heaviest that a grid may hold, by thousandths of a mm/h plus `growth`
 // of the rate. The deepest fade so far must always be the latest one, or that of 10 mm/h.
@@ -10,14 +10,14 @@ fn check(latitude: DegreesFromEquator, ghz: Frequency, elevation: Elevation, gro
   link = Link.new(latitude, ghz, elevation)
   at_peak = link.fade(10_000)
   var rate = 0, deepest = 0
-  while rate <= max_amount {
+  while rate <= max_rate {
     latest = link.fade(rate)
     deepest = max(deepest, latest)
     if deepest != latest and (rate < 10_000 or deepest != at_peak) {
       panic("a second peak before {rate} at {latitude} degrees, {ghz} GHz and {elevation} up")
     }
 
-    next = rate + 1 + (F64(rate) * growth).to_int_clamped(0, max_amount)
+    next = rate + 1 + (F64(rate) * growth).to_int_clamped(0, max_rate)
     rate = if rate < 10_000 { min(next, 10_000) } else { next }  // It mustn't step over the peak.
   }
 }
