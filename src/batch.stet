@@ -3,12 +3,13 @@ import ./attenuation { Elevation }
 import ./availability
 import ./climate { Climate }
 import ./elevations
+import ./fade { Need }
 import ./held
 import ./padded_csv
 import ./purchase { Purchase }
-import ./query { Answer, Audit, NoMargin, Query, Station }
+import ./query { Audit, NoMargin, Query, Station }
 import ./station_list { Entry, Layout, StationList }
-import ./units { Step }
+import ./units { Step, format_decibels, format_rate }
 
 // `table` has a row for each station, in order. Wherever a figure is empty, `problems` has a line
 // that says why. A `warning` isn't a failure.
@@ -44,14 +45,14 @@ fn Report.add(edit self, entry: Entry, figures: Figures) {
   }
 }
 
-const answer_headings: List<Text> = ["rain_mm_per_hour", "margin_db"]
+const need_headings: List<Text> = ["rain_mm_per_hour", "margin_db"]
 const purchase_headings: List<Text> = ["availability_bought", "at_least", "outage_minutes"]
 
 fn headings(layout: Layout) -> List<Text> {
   match layout {
-    :targets => answer_headings
+    :targets => need_headings
     :margins => purchase_headings
-    :audit => answer_headings + purchase_headings + ["spare_db"]
+    :audit => need_headings + purchase_headings + ["spare_db"]
   }
 }
 
@@ -70,7 +71,7 @@ fn Figures.of_entry(
   station =
     Station.parse(entry.cell(:latitude), entry.cell(:longitude), entry.cell(:ghz), elevation, step)
   match layout {
-    :targets => Figures.of_answer(Query.parse(station, entry.cell(:availability)).answer(climate))
+    :targets => Figures.of_need(Query.parse(station, entry.cell(:availability)).answer(climate))
     :margins => Figures.of_purchase(station.buy(climate, held.parse(entry.cell(:margin))))
     :audit => {
       query = Query.parse(station, entry.cell(:availability))
@@ -83,8 +84,8 @@ fn Figures.refused(headings: [Text], problem: LogLine) -> Figures {
   Figures { cells: List.filled(headings.size, Text("")), problems: [problem] }
 }
 
-fn Figures.of_answer(answer: Answer) -> Figures {
-  Figures { cells: [answer.rate.text(), answer.margin.text()] }
+fn Figures.of_need(need: Need) -> Figures {
+  Figures { cells: [format_rate(need.rate), format_decibels(need.margin)] }
 }
 
 fn Figures.of_purchase(purchase: Purchase) -> Figures {
@@ -102,14 +103,14 @@ fn Figures.of_purchase(purchase: Purchase) -> Figures {
 
 // Each half stands alone, so one may be empty while the other isn't.
 fn Figures.of_audit(audit: Audit, climate: Climate) -> Figures {
-  needed = match audit.answer {
-    some(answer) => Figures.of_answer(answer)
-    none => Figures.refused(answer_headings, NoMargin.too_strict(climate.rarest_percent).text())
+  needed = match audit.need {
+    some(need) => Figures.of_need(need)
+    none => Figures.refused(need_headings, NoMargin.too_strict(climate.rarest_percent).text())
   }
 
   bought = Figures.of_purchase(audit.purchase)
   Figures {
-    cells: needed.cells + bought.cells + [audit.spare?.text() else ""],
+    cells: needed.cells + bought.cells + [audit.spare.map(spare => format_decibels(spare)) else ""],
     problems: needed.problems + bought.problems,
   }
 }

@@ -13,7 +13,7 @@ import ./elevations
 import ./held
 import ./query { Query, Station }
 import ./steps
-import ./units { HeldMargin, Step, format_decibels }
+import ./units { HeldMargin, Step, format_decibels, format_rate }
 
 // Says how much margin a satellite ground station needs against rain, or what a margin buys.
 data Options {
@@ -45,11 +45,11 @@ fn print_link(station: Station) {
 }
 
 fn report_station(climate: Climate, query: Query) -> u8 {
-  answer = query.answer(climate) catch e { return io.report(1, "rainfade: {e}") }
+  need = query.answer(climate) catch e { return io.report(1, "rainfade: {e}") }
   Console.print("availability: {availability.format(query.target)}")
   print_link(query.station)
-  Console.print("rain rate: {answer.rate} mm/h")
-  Console.print("fade margin: {answer.margin} dB")
+  Console.print("rain rate: {format_rate(need.rate)} mm/h")
+  Console.print("fade margin: {format_decibels(need.margin)} dB")
   0
 }
 

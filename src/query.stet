@@ -5,7 +5,7 @@ import ./climate { BadGrid, Climate }
 import ./fade { Model, Need }
 import ./globe { Place }
 import ./purchase { Purchase }
-import ./units { Decibels, HeldMargin, MmPerHour, Step }
+import ./units { HeldMargin, Step }
 
 pub data Station { place: Place, frequency: Frequency, elevation: Elevation, step: Step }
 
@@ -59,12 +59,6 @@ pub fn Query.parse(station: Station, target: Str) -> Query {
 
 fn parse_frequency(text: Str) -> Frequency? { Frequency.of(try text.to_float()) }
 
-pub data Answer { rate: MmPerHour, margin: Decibels }
-
-fn Answer.of(need: Need) -> Answer {
-  Answer { rate: MmPerHour.units(need.rate), margin: Decibels.units(need.margin) }
-}
-
 pub type NoMargin = bad_grid(BadGrid) | too_strict(rarest_percent: F64)
 
 pub NoMargin is Shown {
@@ -83,15 +77,14 @@ fn Station.link(self) -> Link {
   Link.new(@place.degrees_from_equator(), @frequency, @elevation)
 }
 
-pub fn Query.answer(self, climate: Climate) -> Answer {
+pub fn Query.answer(self, climate: Climate) -> Need {
   // **The right place, step and target.** The rules about a Site and `need_at` hold of what's
   // returned.
   claim before Climate.site(_, place) { place == @station.place }
   claim if succeeds {
     any Climate.site returned site {
-      site.rate(@target) == result.rate.units
-        and fade.need_at(@station.link(), site, @station.step, @target) is some(need)
-        and need.margin == result.margin.units
+      site.rate(@target) == result.rate
+        and fade.need_at(@station.link(), site, @station.step, @target) == result
     }
   }
 
@@ -101,19 +94,16 @@ pub fn Query.answer(self, climate: Climate) -> Answer {
   }
 
   // **Enough.** The margin covers the fade of the rate that's given with it.
-  claim if succeeds {
-    @station.link().fade(result.rate.units) <= result.margin.units
-  }
+  claim if succeeds { @station.link().fade(result.rate) <= result.margin }
 
   // **Same rain, same margin.** The grid has no say in it, except through that rate.
   claim if succeeds {
-    result.margin.units == fade.margin(@station.link(), result.rate.units).round_up(@station.step)
+    result.margin == fade.margin(@station.link(), result.rate).round_up(@station.step)
   }
 
   site = climate.site(@station.place) catch e { fail NoMargin.bad_grid(e) }
-  need = fade.need_at(@station.link(), site, @station.step, @target)
+  fade.need_at(@station.link(), site, @station.step, @target)
     else fail NoMargin.too_strict(climate.rarest_percent)
-  Answer.of(need)
 }
 
 pub fn Station.buy(self, climate: Climate, margin: HeldMargin) -> Purchase {
@@ -128,8 +118,9 @@ pub fn Station.buy(self, climate: Climate, margin: HeldMargin) -> Purchase {
   purchase.best(@link(), climate.site(@place), @step, margin)
 }
 
-// There's no answer and no spare if the grid doesn't reach the target.
-pub data Audit { answer: Answer?, purchase: Purchase, spare: Decibels? }
+// There's no need and no spare if the grid doesn't reach the target. The spare is in hundredths of
+// a dB, and is negative for a station that's short.
+pub data Audit { need: Need?, purchase: Purchase, spare: Int? }
 
 // Compares the margin that's held with the one that the target needs.
 pub fn Query.audit(self, climate: Climate, margin: HeldMargin) -> Audit {
@@ -139,14 +130,8 @@ pub fn Query.audit(self, climate: Climate, margin: HeldMargin) -> Audit {
   claim if succeeds {
     any Climate.site returned site {
       result.purchase == purchase.best(@station.link(), site, @station.step, margin)
-        and match fade.need_at(@station.link(), site, @station.step, @target) {
-          some(need) => result.answer is some(answer)
-            and answer.rate.units == need.rate
-            and answer.margin.units == need.margin
-            and result.spare is some(spare)
-            and spare.units == margin - need.margin
-          none => result.answer is none and result.spare is none
-        }
+        and result.need == fade.need_at(@station.link(), site, @station.step, @target)
+        and result.spare == result.need.map(needed => margin - needed.margin)
     }
   }
 
@@ -157,11 +142,11 @@ pub fn Query.audit(self, climate: Climate, margin: HeldMargin) -> Audit {
 
   site = climate.site(@station.place)
   link = @station.link()
-  answer = fade.need_at(link, site, @station.step, @target).map(need => Answer.of(need))
+  need = fade.need_at(link, site, @station.step, @target)
   proof purchase.meets_what_it_reaches(link, site, @station.step, margin, @target)
   Audit {
-    answer,
+    need,
     purchase: purchase.best(link, site, @station.step, margin),
-    spare: answer.map(needed => Decibels.units(margin) - needed.margin),
+    spare: need.map(needed => margin - needed.margin),
   }
 }

@@ -10,8 +10,9 @@ pub type Rate = Int where 0 <= it <= max_rate
 // It's about four times the heaviest minute of rain on record, so more is a code for "no data".
 pub const max_rate = 10_000_000
 
-// A Rate with its decimal point, which is only for printing.
-pub type MmPerHour = Decimal(3)
+type MmPerHour = Decimal(3)
+
+pub fn format_rate(rate: Rate) -> Text { MmPerHour.units(rate).text() }
 
 // ## Margins
 // Four types count hundredths of a dB, so 21.86 dB is 2186 in each:
