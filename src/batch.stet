@@ -4,7 +4,7 @@ import ./availability
 import ./climate { Climate }
 import ./elevations
 import ./fade { Need }
-import ./held
+import ./held_margin
 import ./padded_csv
 import ./purchase { Purchase }
 import ./query { Audit, NoMargin, Query, Station }
@@ -72,10 +72,10 @@ fn Figures.of_entry(
     Station.parse(entry.cell(:latitude), entry.cell(:longitude), entry.cell(:ghz), elevation, step)
   match layout {
     :targets => Figures.of_need(Query.parse(station, entry.cell(:availability)).answer(climate))
-    :margins => Figures.of_purchase(station.buy(climate, held.parse(entry.cell(:margin))))
+    :margins => Figures.of_purchase(station.buy(climate, held_margin.parse(entry.cell(:margin))))
     :audit => {
       query = Query.parse(station, entry.cell(:availability))
-      Figures.of_audit(query.audit(climate, held.parse(entry.cell(:margin))), climate)
+      Figures.of_audit(query.audit(climate, held_margin.parse(entry.cell(:margin))), climate)
     }
   }
 }

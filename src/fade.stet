@@ -30,7 +30,7 @@ pub data Need { rate: Rate, margin: NeededMargin }
 pub fn need_at<M: Model>(model: M, site: Site, step: Step, target: Availability) -> Need? {
   claim (result is none) == (site.rate(target) is none)
   claim if result is some(need) {
-    site.rate(target) == need.rate and need.margin == margin(model, need.rate).round_up(step)
+    site.rate(target) == need.rate and need.margin == deepest_fade(model, need.rate).round_up(step)
   }
 
   // **Enough.** It covers the rain of each percentage that's at least as common as the outage.
@@ -41,7 +41,7 @@ pub fn need_at<M: Model>(model: M, site: Site, step: Step, target: Availability)
   }
 
   rate = try site.rate(target)
-  least = margin(model, rate)
+  least = deepest_fade(model, rate)
   if not covers_commoner_rain(model, site, target, least) { has_second_peak() }
   Need { rate, margin: least.round_up(step) }
 }
@@ -50,18 +50,16 @@ fn covers_commoner_rain<M: Model>(
   model: M,
   site: Site,
   target: Availability,
-  margin_given: Fade,
+  covered: Fade,
 ) -> Bool {
   allowed = outage_rarity(target) else return false
   for level, rarity in site.north_west.levels {
     // The prover can do without this, but takes far longer.
     invariant every done in 0..level {
-      if site.north_west.levels[done] <= allowed {
-        model.fade(site.rain_at_level(done)) <= margin_given
-      }
+      if site.north_west.levels[done] <= allowed { model.fade(site.rain_at_level(done)) <= covered }
     }
 
-    if rarity <= allowed and model.fade(site.rain_at_level(level)) > margin_given { return false }
+    if rarity <= allowed and model.fade(site.rain_at_level(level)) > covered { return false }
   }
 
   true
@@ -69,11 +67,12 @@ fn covers_commoner_rain<M: Model>(
 
 fn has_second_peak() -> never { panic("the model's fade has only one peak") }
 
-// The deepest fade of any rain from none up to this rate.
+// The deepest fade of any rain from none up to this rate, which is the margin that it needs before
+// that's rounded up to the step.
 //
-// Only trying every lighter rate could find that for any model. So the margin comes from a search
-// that keeps margins in order whatever the model, and is then checked against this rain's fade.
-pub fn margin<M: Model>(model: M, rate: Rate) -> Fade {
+// Only trying every lighter rate could find that for any model. So this comes from a search that
+// keeps margins in order whatever the model, and is then checked against this rain's fade.
+pub fn deepest_fade<M: Model>(model: M, rate: Rate) -> Fade {
   // **Enough.** It covers this rain, and all that's lighter.
   claim model.fade(rate) <= result
   claim if has_one_peak(model, rate) {
@@ -133,7 +132,7 @@ pub proof fn step_only_rounds_up<M: Model>(model: M, site: Site, step: Step, tar
 
   // A step of 1 rounds nothing.
   claim if need_at(model, site, 1, target) returns some(plain) {
-    plain.margin == margin(model, plain.rate)
+    plain.margin == deepest_fade(model, plain.rate)
   }
 }
 
@@ -148,7 +147,9 @@ pub proof fn stricter_never_needs_less<M: Model>(
   require loose <= strict
 
   claim if site.rate(loose) is some(light) and site.rate(strict) is some(heavy) {
-    if margin(model, light) returns less and margin(model, heavy) returns more { less <= more }
+    if deepest_fade(model, light) returns less and deepest_fade(model, heavy) returns more {
+      less <= more
+    }
   }
 
   // The same of what a station is told. And if a target gets a margin, no looser one is refused.
@@ -197,7 +198,7 @@ proof fn deepest_is_at_peak_or_end<M: Model>(model: M, rate: Rate) {
   if rate > 0 { deepest_is_at_peak_or_end(model, rate - 1) }
 }
 
-// **No false alarm.** A model with one peak always passes the check in `margin`.
+// **No false alarm.** A model with one peak always passes the check in `deepest_fade`.
 pub proof fn one_peak_passes_the_check<M: Model>(model: M, rate: Rate) {
   require has_one_peak(model, max_rate)
 
@@ -217,7 +218,7 @@ pub proof fn one_peak_passes_the_check<M: Model>(model: M, rate: Rate) {
 pub proof fn one_peak_covers_commoner_rain<M: Model>(model: M, site: Site, target: Availability) {
   require has_one_peak(model, max_rate)
 
-  claim if site.rate(target) is some(rate) and margin(model, rate) returns found {
+  claim if site.rate(target) is some(rate) and deepest_fade(model, rate) returns found {
     covers_commoner_rain(model, site, target, found)
   }
 

@@ -5,16 +5,16 @@ import ./site { cell, even_site }
 
 test "the margin is the rain's fade, rounded up" {
   link = Link.new(0.0, 20.0, 30.0)
-  expect margin(link, 0) == 0
-  expect margin(link, 5000) == 466    // 0.48464 dB/km for 9.6 km is 4.653 dB.
-  expect margin(link, 6506) == 609    // 0.63393 dB/km is 6.086 dB.
-  expect margin(link, 10_000) == 944  // 0.98274 dB/km is 9.434 dB.
+  expect deepest_fade(link, 0) == 0
+  expect deepest_fade(link, 5000) == 466    // 0.48464 dB/km for 9.6 km is 4.653 dB.
+  expect deepest_fade(link, 6506) == 609    // 0.63393 dB/km is 6.086 dB.
+  expect deepest_fade(link, 10_000) == 944  // 0.98274 dB/km is 9.434 dB.
 }
 
 test "a heavier storm that fades less doesn't lower the margin" {
   link = Link.new(0.0, 100.0, 5.0)
   expect link.fade(20_000) < link.fade(10_000)
-  expect margin(link, 20_000) == link.fade(10_000)
+  expect deepest_fade(link, 20_000) == link.fade(10_000)
 }
 
 test "the lightest and heaviest rain each need some margin, at any frequency" {
@@ -22,7 +22,9 @@ test "the lightest and heaviest rain each need some margin, at any frequency" {
   latitude = each(0.0, 90.0)
   for tenths in 10..=10_000 {
     link = Link.new(latitude, F64(tenths) / 10.0, elevation)
-    expect margin(link, 1) > 0 and margin(link, 10_001) > 0 and margin(link, 10_000_000) > 0
+    expect deepest_fade(link, 1) > 0
+      and deepest_fade(link, 10_001) > 0
+      and deepest_fade(link, 10_000_000) > 0
   }
 }
 
@@ -32,7 +34,7 @@ fn expect_deepest_fades(link: Link) {
   var rate = 0, deepest = 0
   while rate <= 10_000_000 {
     deepest = max(deepest, link.fade(rate))
-    expect margin(link, rate) == deepest
+    expect deepest_fade(link, rate) == deepest
     rate += if rate < 50_000 { 1 } else { 5000 }
   }
 }
@@ -73,18 +75,18 @@ test "the search keeps a faulty model's margins in order" (
 
 test "a second peak stops the program, where margins would fall" {
   model = SecondDip { from: 40_000, to: 60_000 }
-  expect margin(model, 15_000) == 15_000 and margin(model, 70_000) == 70_000
+  expect deepest_fade(model, 15_000) == 15_000 and deepest_fade(model, 70_000) == 70_000
 
   // The first would get less than its own fade. The second's fade is less than 30 mm/h gets.
   sim.allow_panics(1)
   rate = each(39_999, 40_000)
-  expect tasks.isolated(() => margin(model, rate)) fails tasks.StopReport { .. }
+  expect tasks.isolated(() => deepest_fade(model, rate)) fails tasks.StopReport { .. }
 }
 
 test "a second peak stops the program, where it would leave commoner rain uncovered" {
   // The search for 59 mm/h meets no pivot that fades more, so its margin alone raises no alarm.
   model = SecondDip { from: 40_000, to: 60_000 }
-  expect margin(model, 59_000) == 29_500
+  expect deepest_fade(model, 59_000) == 29_500
   expect need_at(model, even_site(cell(29_500, 59_000)), 1, 9990)
     == Need { rate: 59_000, margin: 29_500 }
 

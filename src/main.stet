@@ -10,7 +10,7 @@ import ./availability
 import ./batch
 import ./climate { Climate }
 import ./elevations
-import ./held
+import ./held_margin
 import ./query { Query, Station }
 import ./steps
 import ./units { HeldMargin, Step, format_decibels, format_rate }
@@ -53,8 +53,8 @@ fn report_station(climate: Climate, query: Query) -> u8 {
   0
 }
 
-fn report_availability(climate: Climate, station: Station, margin: HeldMargin) -> u8 {
-  purchase = station.buy(climate, margin) catch e { return io.report(1, "rainfade: {e}") }
+fn report_availability(climate: Climate, station: Station, held: HeldMargin) -> u8 {
+  purchase = station.buy(climate, held) catch e { return io.report(1, "rainfade: {e}") }
   bought = match purchase {
     :bought(bought) => bought
     :too_small(problem) => return io.report(1, "rainfade: {problem}")
@@ -62,7 +62,7 @@ fn report_availability(climate: Climate, station: Station, margin: HeldMargin) -
 
   (at_least, at_most) = if bought.is_at_least { ("at least ", "at most ") } else { ("", "") }
   minutes = availability.outage_minutes(bought.availability)
-  Console.print("margin held: {format_decibels(margin)} dB")
+  Console.print("margin held: {format_decibels(held)} dB")
   print_link(station)
   Console.print("availability: {at_least}{availability.format(bought.availability)}")
   Console.print("outage: {at_most}{minutes} minutes a year")
@@ -104,8 +104,8 @@ fn run(options: Options) -> u8 {
         return io.report(2, "rainfade: {e}")
       }
 
-      margin = held.parse(decibels) catch e { return io.report(2, "rainfade: {e}") }
-      report_availability(Climate.open(folder, options.grid), station, margin)
+      held = held_margin.parse(decibels) catch e { return io.report(2, "rainfade: {e}") }
+      report_availability(Climate.open(folder, options.grid), station, held)
     }
     :batch => report_batch(Climate.open(folder, options.grid), options.elevation, step)
   }

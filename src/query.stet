@@ -98,7 +98,7 @@ pub fn Query.answer(self, climate: Climate) -> Need {
 
   // **Same rain, same margin.** The grid has no say in it, except through that rate.
   claim if succeeds {
-    result.margin == fade.margin(@station.link(), result.rate).round_up(@station.step)
+    result.margin == fade.deepest_fade(@station.link(), result.rate).round_up(@station.step)
   }
 
   site = climate.site(@station.place) catch e { fail NoMargin.bad_grid(e) }
@@ -106,16 +106,16 @@ pub fn Query.answer(self, climate: Climate) -> Need {
     else fail NoMargin.too_strict(climate.rarest_percent)
 }
 
-pub fn Station.buy(self, climate: Climate, margin: HeldMargin) -> Purchase {
+pub fn Station.buy(self, climate: Climate, held: HeldMargin) -> Purchase {
   // **The right place, link, step and margin.** The rules about `best` hold of what's returned.
   claim before Climate.site(_, place) { place == @place }
   claim if succeeds {
-    any Climate.site returned site { result == purchase.best(@link(), site, @step, margin) }
+    any Climate.site returned site { result == purchase.best(@link(), site, @step, held) }
   }
 
   claim if fails { Climate.site failed _ }
 
-  purchase.best(@link(), climate.site(@place), @step, margin)
+  purchase.best(@link(), climate.site(@place), @step, held)
 }
 
 // There's no need and no spare if the grid doesn't reach the target. The spare is in hundredths of
@@ -123,15 +123,15 @@ pub fn Station.buy(self, climate: Climate, margin: HeldMargin) -> Purchase {
 pub data Audit { need: Need?, purchase: Purchase, spare: Int? }
 
 // Compares the margin that's held with the one that the target needs.
-pub fn Query.audit(self, climate: Climate, margin: HeldMargin) -> Audit {
+pub fn Query.audit(self, climate: Climate, held: HeldMargin) -> Audit {
   // Each half is what it would be alone, and only a bad cell refuses both.
   claim before Climate.site(_, place) { place == @station.place }
   claim if fails { Climate.site failed _ }
   claim if succeeds {
     any Climate.site returned site {
-      result.purchase == purchase.best(@station.link(), site, @station.step, margin)
+      result.purchase == purchase.best(@station.link(), site, @station.step, held)
         and result.need == fade.need_at(@station.link(), site, @station.step, @target)
-        and result.spare == result.need.map(needed => margin - needed.margin)
+        and result.spare == result.need.map(needed => held - needed.margin)
     }
   }
 
@@ -143,10 +143,10 @@ pub fn Query.audit(self, climate: Climate, margin: HeldMargin) -> Audit {
   site = climate.site(@station.place)
   link = @station.link()
   need = fade.need_at(link, site, @station.step, @target)
-  proof purchase.meets_what_it_reaches(link, site, @station.step, margin, @target)
+  proof purchase.meets_what_it_reaches(link, site, @station.step, held, @target)
   Audit {
     need,
-    purchase: purchase.best(link, site, @station.step, margin),
-    spare: need.map(needed => margin - needed.margin),
+    purchase: purchase.best(link, site, @station.step, held),
+    spare: need.map(needed => held - needed.margin),
   }
 }

@@ -1,9 +1,9 @@
 // The margin that a planner's link budget already holds.
 import ./units { Decibels, HeldMargin, max_held }
 
-pub data BadMargin {}
+pub data BadHeldMargin {}
 
-pub BadMargin is Shown {
+pub BadHeldMargin is Shown {
   fn text(self) -> LogLine {
     "the margin must be a number of dB from 0 to 100000, with no unit"
   }
@@ -16,12 +16,14 @@ pub fn parse(text: Str) -> HeldMargin {
     succeeds == (0 <= written <= 100_000) and if succeeds { result == written.units }
   }
 
-  if Decibels.read(text) is some(exact) { return HeldMargin.of(exact.units) else fail BadMargin {} }
+  if Decibels.read(text) is some(exact) {
+    return HeldMargin.of(exact.units) else fail BadHeldMargin {}
+  }
 
   // What's dropped isn't 0, so the margin as written is further from 0 than what's kept.
-  kept = read_to_hundredths(text) else fail BadMargin {}
-  if text.starts_with("-") or kept.units == max_held { fail BadMargin {} }
-  HeldMargin.of(kept.units) else fail BadMargin {}
+  kept = read_to_hundredths(text) else fail BadHeldMargin {}
+  if text.starts_with("-") or kept.units == max_held { fail BadHeldMargin {} }
+  HeldMargin.of(kept.units) else fail BadHeldMargin {}
 }
 
 // Reads a number as if each digit that's worth less than a hundredth were 0.

@@ -25,8 +25,8 @@ test "any margin is read to its hundredths, whatever digits follow" (held: HeldM
 
 test "a margin that's out of range as written is refused, however slightly" {
   text = each("-0.001", "-1e-999", "-1", "-1.001", "100000.001", "100001", "100001.001", "1e999")
-  expect parse(text) fails BadMargin {}
-  expect parse("100000.{"0".repeat(400)}1") fails BadMargin {}
+  expect parse(text) fails BadHeldMargin {}
+  expect parse("100000.{"0".repeat(400)}1") fails BadHeldMargin {}
 }
 
 test "text that isn't a bare number is refused, even where it would be dropped" {
@@ -48,7 +48,7 @@ test "text that isn't a bare number is refused, even where it would be dropped" 
     "1e.5",
     "0x10",
   )
-  expect parse(text) fails BadMargin {}
+  expect parse(text) fails BadHeldMargin {}
 }
 
 test "any text is refused, or read as a number that's no larger" (text: Text) {
