@@ -1,4 +1,6 @@
-// Turns a rain rate into the margin that it needs.
+// Turns a rain rate into the margin that it needs. Each part has the proofs of one rule about that.
+part fade_step, fade_order, fade_one_peak
+
 must only panic explicitly
 
 import ./attenuation { Link, heaviest_light_rain }
@@ -114,139 +116,4 @@ fn pivot_of(low: Rate, high: Rate) -> Rate {
   claim if low <= high { low <= result <= high }
 
   if low <= peak_rate <= high { peak_rate } else { (low + high) / 2 }
-}
-
-// **The smallest multiple that's enough,** for any model. A run without `--step` has a step of 1.
-pub proof fn step_only_rounds_up<M: Model>(model: M, site: Site, step: Step, target: Availability) {
-  // The step has no say in the rain rate, or in whether there's a margin.
-  claim if need_at(model, site, 1, target) returns plain
-      and need_at(model, site, step, target) returns stepped {
-    stepped?.rate == plain?.rate
-  }
-
-  // The multiple below it wouldn't be enough.
-  claim if need_at(model, site, 1, target) returns some(plain)
-      and need_at(model, site, step, target) returns some(stepped) {
-    stepped.margin % step == 0 and stepped.margin - step < plain.margin <= stepped.margin
-  }
-
-  // A step of 1 rounds nothing.
-  claim if need_at(model, site, 1, target) returns some(plain) {
-    plain.margin == deepest_fade(model, plain.rate)
-  }
-}
-
-// **Stricter is never smaller,** for any model.
-pub proof fn stricter_never_needs_less<M: Model>(
-  model: M,
-  site: Site,
-  step: Step,
-  loose: Availability,
-  strict: Availability,
-) {
-  require loose <= strict
-
-  claim if site.rate(loose) is some(light) and site.rate(strict) is some(heavy) {
-    if deepest_fade(model, light) returns less and deepest_fade(model, heavy) returns more {
-      less <= more
-    }
-  }
-
-  // The same of what a station is told. And if a target gets a margin, no looser one is refused.
-  claim if need_at(model, site, step, strict) returns some(more)
-      and need_at(model, site, step, loose) returns told {
-    told is some(less) and less.rate <= more.rate and less.margin <= more.margin
-  }
-
-  stricter_is_never_lighter(site, loose, strict)
-  if site.rate(loose) is some(light) and site.rate(strict) is some(heavy) {
-    search_keeps_order(model, light, heavy, 0, max_rate)
-  }
-}
-
-proof fn search_keeps_order<M: Model>(model: M, light: Rate, heavy: Rate, low: Rate, high: Rate) {
-  require low <= light <= heavy <= high
-  decreases high - low
-
-  claim if fade_in_order(model, light, low, high) returns less
-      and fade_in_order(model, heavy, low, high) returns more {
-    less <= more
-  }
-
-  unfold fade_in_order
-  spec pivot = pivot_of(low, high)
-  if heavy < pivot { search_keeps_order(model, light, heavy, low, pivot - 1) }
-  if light > pivot { search_keeps_order(model, light, heavy, pivot + 1, high) }
-}
-
-// Up to this rate, the fade only falls after the peak, and while it's no deeper than there. The
-// prover can't follow a Link's powers and logarithms, so the tests check this instead.
-pub spec fn has_one_peak<M: Model>(model: M, heaviest: Rate) -> Bool {
-  every rate in 0..heaviest {
-    model.fade(rate) <= model.fade(rate + 1)
-      or (rate >= peak_rate and model.fade(rate) <= model.fade(peak_rate))
-  }
-}
-
-proof fn deepest_is_at_peak_or_end<M: Model>(model: M, rate: Rate) {
-  require has_one_peak(model, rate)
-
-  claim every lighter in 0..=rate {
-    model.fade(lighter) <= max(model.fade(min(rate, peak_rate)), model.fade(rate))
-  }
-
-  if rate > 0 { deepest_is_at_peak_or_end(model, rate - 1) }
-}
-
-// **No false alarm.** A model with one peak always passes the check in `deepest_fade`.
-pub proof fn one_peak_passes_the_check<M: Model>(model: M, rate: Rate) {
-  require has_one_peak(model, max_rate)
-
-  claim if fade_in_order(model, rate, 0, max_rate) returns found {
-    found == fade_at_peak_or_end(model, rate)
-  }
-
-  unfold fade_in_order
-  if rate < peak_rate { one_side_is_exact(model, rate, 0, peak_rate - 1) }
-
-  // Above the peak, the first pivot's floor fills in the dip.
-  if rate > peak_rate { one_side_is_exact(model, rate, peak_rate + 1, max_rate) }
-  deepest_is_at_peak_or_end(model, peak_rate)
-}
-
-// **No false alarm.** It always passes the check in `need_at` too.
-pub proof fn one_peak_covers_commoner_rain<M: Model>(model: M, site: Site, target: Availability) {
-  require has_one_peak(model, max_rate)
-
-  claim if site.rate(target) is some(rate) and deepest_fade(model, rate) returns found {
-    covers_commoner_rain(model, site, target, found)
-  }
-
-  if site.rate(target) is some(rate) and outage_rarity(target) is some(allowed) {
-    // The margin covers all rain up to the rate, and commoner rain is no heavier than that.
-    deepest_is_at_peak_or_end(model, rate)
-    prove every level, rarity in site.north_west.levels {
-      if rarity <= allowed { site.rain_at_level(level) <= rate }
-    } by {
-      if rarity <= allowed { commoner_is_never_heavier(site, level, target) }
-    }
-  }
-}
-
-// On either side of the peak, no pivot changes a fade, except within the dip.
-proof fn one_side_is_exact<M: Model>(model: M, rate: Rate, low: Rate, high: Rate) {
-  require has_one_peak(model, max_rate)
-  require low <= rate <= high, high < peak_rate or low > peak_rate
-  decreases high - low
-
-  claim if fade_in_order(model, rate, low, high) returns found {
-    fade_at_peak_or_end(model, rate)
-      == if rate < peak_rate { found } else { max(found, model.fade(peak_rate)) }
-  }
-
-  unfold fade_in_order
-  spec pivot = pivot_of(low, high)
-  deepest_is_at_peak_or_end(model, max(rate, pivot))
-  if rate < pivot { one_side_is_exact(model, rate, low, pivot - 1) }
-  if rate > pivot { one_side_is_exact(model, rate, pivot + 1, high) }
 }

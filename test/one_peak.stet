@@ -1,5 +1,5 @@
-// Checks the real model for `has_one_peak`, which the proofs in src/fade.stet can't show. This is a
-// script, as it takes hundreds of millions of fades.
+// Checks the real model for `has_one_peak`, which the proofs in src/fade_one_peak.stet can't show.
+// This is a script, as it takes hundreds of millions of fades.
 import /src/attenuation { DegreesFromEquator, Elevation, Frequency, Link }
 import /src/fade { Model }
 import /src/units { max_rate }
