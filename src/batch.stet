@@ -3,11 +3,10 @@ import ./attenuation { Elevation }
 import ./availability
 import ./climate { Climate }
 import ./elevations
-import ./fade { Need }
 import ./held_margin
 import ./padded_csv
 import ./purchase { Purchase }
-import ./query { Audit, NoMargin, Query, Station }
+import ./query { Answer, Audit, Query, Station }
 import ./station_list { Entry, Layout, StationList }
 import ./units { Step, format_decibels, format_rate }
 
@@ -45,14 +44,14 @@ fn Report.add(edit self, entry: Entry, figures: Figures) {
   }
 }
 
-const need_headings: List<Text> = ["rain_mm_per_hour", "margin_db"]
+const answer_headings: List<Text> = ["rain_mm_per_hour", "margin_db"]
 const purchase_headings: List<Text> = ["availability_bought", "at_least", "outage_minutes"]
 
 fn headings(layout: Layout) -> List<Text> {
   match layout {
-    :targets => need_headings
+    :targets => answer_headings
     :margins => purchase_headings
-    :audit => need_headings + purchase_headings + ["spare_db"]
+    :audit => answer_headings + purchase_headings + ["spare_db"]
   }
 }
 
@@ -71,11 +70,11 @@ fn Figures.of_entry(
   station =
     Station.parse(entry.cell(:latitude), entry.cell(:longitude), entry.cell(:ghz), elevation, step)
   match layout {
-    :targets => Figures.of_need(Query.parse(station, entry.cell(:availability)).answer(climate))
+    :targets => Figures.of_answer(Query.parse(station, entry.cell(:availability)).answer(climate))
     :margins => Figures.of_purchase(station.buy(climate, held_margin.parse(entry.cell(:margin))))
     :audit => {
       query = Query.parse(station, entry.cell(:availability))
-      Figures.of_audit(query.audit(climate, held_margin.parse(entry.cell(:margin))), climate)
+      Figures.of_audit(query.audit(climate, held_margin.parse(entry.cell(:margin))))
     }
   }
 }
@@ -84,8 +83,11 @@ fn Figures.refused(headings: [Text], problem: LogLine) -> Figures {
   Figures { cells: List.filled(headings.size, Text("")), problems: [problem] }
 }
 
-fn Figures.of_need(need: Need) -> Figures {
-  Figures { cells: [format_rate(need.rate), format_decibels(need.margin)] }
+fn Figures.of_answer(answer: Answer) -> Figures {
+  match answer {
+    :need(need) => Figures { cells: [format_rate(need.rate), format_decibels(need.margin)] }
+    :too_strict(problem) => Figures.refused(answer_headings, problem.text())
+  }
 }
 
 fn Figures.of_purchase(purchase: Purchase) -> Figures {
@@ -102,12 +104,8 @@ fn Figures.of_purchase(purchase: Purchase) -> Figures {
 }
 
 // Each half stands alone, so one may be empty while the other isn't.
-fn Figures.of_audit(audit: Audit, climate: Climate) -> Figures {
-  needed = match audit.need {
-    some(need) => Figures.of_need(need)
-    none => Figures.refused(need_headings, NoMargin.too_strict(climate.rarest_percent).text())
-  }
-
+fn Figures.of_audit(audit: Audit) -> Figures {
+  needed = Figures.of_answer(audit.answer)
   bought = Figures.of_purchase(audit.purchase)
   Figures {
     cells: needed.cells + bought.cells + [audit.spare.map(spare => format_decibels(spare)) else ""],

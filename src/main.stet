@@ -45,7 +45,12 @@ fn print_link(station: Station) {
 }
 
 fn report_station(climate: Climate, query: Query) -> u8 {
-  need = query.answer(climate) catch e { return io.report(1, "rainfade: {e}") }
+  answer = query.answer(climate) catch e { return io.report(1, "rainfade: {e}") }
+  need = match answer {
+    :need(need) => need
+    :too_strict(problem) => return io.report(1, "rainfade: {problem}")
+  }
+
   Console.print("availability: {availability.format(query.target)}")
   print_link(query.station)
   Console.print("rain rate: {format_rate(need.rate)} mm/h")

@@ -1,7 +1,7 @@
 // A planner's question about one station, and its answer.
 import ./attenuation { Elevation, Frequency, Link }
 import ./availability { Availability }
-import ./climate { BadGrid, Climate }
+import ./climate { Climate }
 import ./fade { Model, Need }
 import ./globe { Place }
 import ./purchase { Purchase }
@@ -59,14 +59,22 @@ pub fn Query.parse(station: Station, target: Str) -> Query {
 
 fn parse_frequency(text: Str) -> Frequency? { Frequency.of(try text.to_float()) }
 
-pub type NoMargin = bad_grid(BadGrid) | too_strict(rarest_percent: F64)
+// A target that the grid doesn't reach is an answer and not a failure, as a margin that's too small
+// is in a Purchase. That lets each half of an audit stand without the other.
+pub type Answer = need(Need) | too_strict(TooStrict)
 
-pub NoMargin is Shown {
+pub data TooStrict { rarest_percent: F64 }
+
+pub TooStrict is Shown {
   fn text(self) -> LogLine {
-    match self {
-      :bad_grid(problem) => problem.text()
-      :too_strict(percent) => "no margin can be given, as the grid stops at {percent}% of the year"
-    }
+    "no margin can be given, as the grid stops at {@rarest_percent}% of the year"
+  }
+}
+
+fn Answer.of(need: Need?, climate: Climate) -> Answer {
+  match need {
+    some(found) => :need(found)
+    none => :too_strict(TooStrict { rarest_percent: climate.rarest_percent })
   }
 }
 
@@ -77,33 +85,33 @@ fn Station.link(self) -> Link {
   Link.new(@place.degrees_from_equator(), @frequency, @elevation)
 }
 
-pub fn Query.answer(self, climate: Climate) -> Need {
+pub fn Query.answer(self, climate: Climate) -> Answer {
   // **The right place, step and target.** The rules about a Site and `need_at` hold of what's
   // returned.
   claim before Climate.site(_, place) { place == @station.place }
-  claim if succeeds {
+  claim if succeeds and result is :need(need) {
     any Climate.site returned site {
-      site.rate(@target) == result.rate
-        and fade.need_at(@station.link(), site, @station.step, @target) == result
+      site.rate(@target) == need.rate
+        and fade.need_at(@station.link(), site, @station.step, @target) == need
     }
   }
 
-  // It's refused only for a bad cell, or a target that the grid doesn't reach.
-  claim if fails {
-    Climate.site failed _ or any Climate.site returned site { site.rate(@target) is none }
+  // It gets no margin only for a bad cell, or a target that the grid doesn't reach.
+  claim if fails { Climate.site failed _ }
+  claim if succeeds and result is :too_strict(_) {
+    any Climate.site returned site { site.rate(@target) is none }
   }
 
   // **Enough.** The margin covers the fade of the rate that's given with it.
-  claim if succeeds { @station.link().fade(result.rate) <= result.margin }
+  claim if succeeds and result is :need(need) { @station.link().fade(need.rate) <= need.margin }
 
   // **Same rain, same margin.** The grid has no say in it, except through that rate.
-  claim if succeeds {
-    result.margin == fade.deepest_fade(@station.link(), result.rate).round_up(@station.step)
+  claim if succeeds and result is :need(need) {
+    need.margin == fade.deepest_fade(@station.link(), need.rate).round_up(@station.step)
   }
 
-  site = climate.site(@station.place) catch e { fail NoMargin.bad_grid(e) }
-  fade.need_at(@station.link(), site, @station.step, @target)
-    else fail NoMargin.too_strict(climate.rarest_percent)
+  site = climate.site(@station.place)
+  Answer.of(fade.need_at(@station.link(), site, @station.step, @target), climate)
 }
 
 pub fn Station.buy(self, climate: Climate, held: HeldMargin) -> Purchase {
@@ -118,9 +126,9 @@ pub fn Station.buy(self, climate: Climate, held: HeldMargin) -> Purchase {
   purchase.best(@link(), climate.site(@place), @step, held)
 }
 
-// There's no need and no spare if the grid doesn't reach the target. The spare is in hundredths of
-// a dB, and is negative for a station that's short.
-pub data Audit { need: Need?, purchase: Purchase, spare: Int? }
+// The spare is in hundredths of a dB, and is negative for a station that's short. There's none if
+// the target is too strict.
+pub data Audit { answer: Answer, purchase: Purchase, spare: Int? }
 
 // Compares the margin that's held with the one that the target needs.
 pub fn Query.audit(self, climate: Climate, held: HeldMargin) -> Audit {
@@ -130,8 +138,10 @@ pub fn Query.audit(self, climate: Climate, held: HeldMargin) -> Audit {
   claim if succeeds {
     any Climate.site returned site {
       result.purchase == purchase.best(@station.link(), site, @station.step, held)
-        and result.need == fade.need_at(@station.link(), site, @station.step, @target)
-        and result.spare == result.need.map(needed => held - needed.margin)
+        and match fade.need_at(@station.link(), site, @station.step, @target) {
+          some(need) => result.answer == :need(need) and result.spare == held - need.margin
+          none => result.answer is :too_strict(_) and result.spare is none
+        }
     }
   }
 
@@ -145,7 +155,7 @@ pub fn Query.audit(self, climate: Climate, held: HeldMargin) -> Audit {
   need = fade.need_at(link, site, @station.step, @target)
   proof purchase.meets_what_it_reaches(link, site, @station.step, held, @target)
   Audit {
-    need,
+    answer: Answer.of(need, climate),
     purchase: purchase.best(link, site, @station.step, held),
     spare: need.map(needed => held - needed.margin),
   }
