@@ -9,17 +9,24 @@ import ./units { Rate, max_rate }
 
 const max_mm_per_hour = F64(max_rate) / 1000.0
 
-pub type BadGrid =
-  | unreadable(reason: Text)
-  | bad_percents
-  | too_heavy(row: Size, column: Size)
-  | out_of_order(row: Size, column: Size)
+// Why a grid couldn't be loaded, which refuses every station.
+pub type BadGrid = unreadable(reason: Text) | bad_percents
 
 pub BadGrid is Shown {
   fn text(self) -> LogLine {
     match self {
       :unreadable(reason) => "{system.unquoted_line(reason)}"
       :bad_percents => "the percents must fall from left to right, and be above 0 and at most 100"
+    }
+  }
+}
+
+// A fault in a loaded grid, which refuses only the stations that the cell has weight for.
+pub type BadCell = too_heavy(row: Size, column: Size) | out_of_order(row: Size, column: Size)
+
+pub BadCell is Shown {
+  fn text(self) -> LogLine {
+    match self {
       :too_heavy(row, column) =>
         "the cell in row {row + 1}, column {column + 1} has a rate above {max_mm_per_hour} mm/h"
       :out_of_order(row, column) =>
@@ -70,7 +77,7 @@ pub fn Climate.site(self, place: Place) -> Site {
 
   // A station is refused only for a fault in a cell that has weight, and is told which.
   claim if fails {
-    fails BadGrid.too_heavy(row, column) | BadGrid.out_of_order(row, column)
+    fails BadCell.too_heavy(row, column) | BadCell.out_of_order(row, column)
       and has_weight(@shape, place, row, column)
       and was_faulty(row, column)
   }
@@ -130,11 +137,11 @@ fn Climate.cell(self, row: Size, column: Size) -> Curve {
   claim if succeeds { result.levels == @levels and was_read(result, row, column) }
   claim if fails { was_faulty(row, column) }
   claim if fails {
-    fails BadGrid.too_heavy(row, column) or fails BadGrid.out_of_order(row, column)
+    fails BadCell.too_heavy(row, column) or fails BadCell.out_of_order(row, column)
   }
 
   raw_rates = @file.rates(row, column)
-  rates = raw_rates.map(raw => thousandths(raw) else fail BadGrid.too_heavy(row, column))
+  rates = raw_rates.map(raw => thousandths(raw) else fail BadCell.too_heavy(row, column))
   if rates.size != @levels.size { panic("the C module gives one rate for each percentage") }
   if not rates.is_sorted() {
     // Rounding can't have put them out of order, so the fault is in C's rates.
@@ -144,7 +151,7 @@ fn Climate.cell(self, row: Size, column: Size) -> Curve {
       rounding_keeps_order(raw_rates[level - 1], raw_rates[level])
     }
 
-    fail BadGrid.out_of_order(row, column)
+    fail BadCell.out_of_order(row, column)
   }
 
   Curve { levels: @levels, rates }

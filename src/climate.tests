@@ -38,7 +38,7 @@ test "percents that don't fall are refused" {
 
 test "a cell that can't be a rain curve is refused for the stations beside it" {
   climate = open_climate("bad-poles.grid")
-  expect climate.rates("60", "0") fails BadGrid.out_of_order(0, 0)
-  expect climate.rates("-60", "0") fails BadGrid.too_heavy(4, 0)
+  expect climate.rates("60", "0") fails BadCell.out_of_order(0, 0)
+  expect climate.rates("-60", "0") fails BadCell.too_heavy(4, 0)
   expect climate.rates("10", "0") == [1000, 10_000]
 }

@@ -11,6 +11,7 @@ pub data Station { place: Place, frequency: Frequency, elevation: Elevation, ste
 
 pub data Query { station: Station, target: Availability }
 
+// A place, frequency or target that can't be used.
 pub data BadQuery { message: LogLine }
 
 pub BadQuery is Shown {

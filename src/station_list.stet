@@ -1,6 +1,5 @@
 // A batch's input: which columns it may have, and what they ask about.
 import ./padded_csv { Row, Table }
-import ./query { BadQuery }
 
 pub type Column = name | latitude | longitude | ghz | availability | margin | elevation
 
@@ -19,8 +18,12 @@ fn Layout.of(columns: [Column]) -> Layout? {
   }
 }
 
-const bad_header = BadQuery {
-  message: "the columns must be name, latitude, longitude, ghz, availability or margin or both, and optionally elevation",
+pub data BadHeader {}
+
+pub BadHeader is Shown {
+  fn text(self) -> LogLine {
+    "the columns must be name, latitude, longitude, ghz, availability or margin or both, and optionally elevation"
+  }
 }
 
 pub type StationList { table: Table, columns: List<Column>, pub readonly layout: Layout }
@@ -29,8 +32,8 @@ pub fn StationList.open(input: Str) -> StationList {
   table = Table.open(input)
 
   // An unknown column is refused, or a misspelled `elevation` would quietly give the wrong margin.
-  columns: List<Column> = table.columns.map(name => Column.from_name(name) else fail bad_header)
-  layout = Layout.of(columns) else fail bad_header
+  columns: List<Column> = table.columns.map(name => Column.from_name(name) else fail BadHeader {})
+  layout = Layout.of(columns) else fail BadHeader {}
   StationList { table, columns, layout }
 }
 
