@@ -44,3 +44,10 @@ test "a row of the wrong length is reported by its line" with scenarios {
       == refused(2, "a row has a different number of cells than the header, on line 2")
   })
 }
+
+test "input that isn't UTF-8 exits with 2" with scenarios {
+  latin_1 = concat(["{header}\nNoum", [0xe9], "a,0,180,20,99%\n"])
+  with_tool(() => {
+    expect run_on("small.grid", "batch", latin_1) == refused(2, "the stations aren't UTF-8 text")
+  })
+}

@@ -5,7 +5,7 @@ import ../main
 pub fn with_tool(scene: fn()) { scenarios.run(main.main, autostart: false, scene) }
 
 // Runs any command on a grid from testdata/grids. It gets `input` exactly as it's written.
-pub fn run_on(grid: Str, arguments: Str, input: Str = "") -> CommandResult {
+pub fn run_on(grid: Str, arguments: Str, input: [u8] = []) -> CommandResult {
   run_command("--grids testdata/grids --grid {grid} {arguments}", input: input)
 }
 
