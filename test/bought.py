@@ -4,29 +4,17 @@ what each margin should buy, with and without a step. model.py checks the target
 themselves."""
 import itertools
 import math
-import os
 import random
-import subprocess
 from decimal import Decimal
 from fractions import Fraction
 
-
-def run(*arguments, input=""):
-    command = [os.environ["PROGRAM"], "--grids", ".", "--grid", "bought.grid", *arguments]
-    return subprocess.run(command, input=input, text=True, capture_output=True)
+from program import random_grid, run, run_batch, write_grid
 
 
-def batch(station, options, columns, rows):
-    """Returns each row's figures, having checked that just those with an empty one are reported."""
-    lines = [f"name,latitude,longitude,ghz,elevation,{columns}"]
-    lines += [",".join(["x", *station, *row]) for row in rows]
-    done = run(*options, "batch", input="\n".join(lines) + "\n")
-    figures = [line.split(",")[1:] for line in done.stdout.splitlines()[1:]]
-    reported = {int(line.split(":")[1].split()[1]) for line in done.stderr.splitlines()}
-    assert len(figures) == len(rows), done.stderr
-    assert reported == {line for line, row in enumerate(figures, 2) if "" in row}, done.stderr
-    assert done.returncode == (1 if reported else 0), done.stderr
-    return figures
+def figures_for(station, options, columns, rows):
+    """Returns each row's figures, from a batch whose rows are all at one station."""
+    columns = f"latitude,longitude,ghz,elevation,{columns}"
+    return run_batch(columns, [[*station, *row] for row in rows], *options).figures
 
 
 def two_places(hundredths):
@@ -79,10 +67,11 @@ def check_command(station, options, needs, margin):
 
 
 def every_target(station, options):
-    return batch(station, options, "availability", [[f"{two_places(t)}%"] for t in range(10001)])
+    targets = [[f"{two_places(target)}%"] for target in range(10001)]
+    return figures_for(station, options, "availability", targets)
 
 
-def check_station(station, options):
+def check_purchases(station, options):
     answers = every_target(station, options)
     needs = {target: read_margin(margin) for target, (_, margin) in enumerate(answers) if margin}
 
@@ -108,8 +97,9 @@ def check_station(station, options):
             if spare:
                 assert (spare[0] != "-") == (best is not None and best >= target), (station, margin)
 
-    assert batch(station, options, "margin", [[margin] for margin in margins]) == expected, station
-    assert batch(station, options, "availability,margin", audit_rows) == audited, station
+    margin_rows = [[margin] for margin in margins]
+    assert figures_for(station, options, "margin", margin_rows) == expected, station
+    assert figures_for(station, options, "availability,margin", audit_rows) == audited, station
 
 
 def check_step(station, step):
@@ -121,22 +111,18 @@ def check_step(station, step):
     options = ["--step", two_places(step)]
     expected = [[rate, margin and stepped(margin)] for rate, margin in every_target(station, [])]
     assert every_target(station, options) == expected, (station, step)
-    check_station(station, options)
+    check_purchases(station, options)
 
 
 rng = random.Random(1)
 steps = itertools.cycle([50, 25, 100, 1, 30, 1000, 7, 999, 2])
 odd_percents = [[0.01], [100], [0.001], [100, 1e-9], [0.11, 0.1, 0.09], [1, 0.1, 0.025]]
 for percents in odd_percents + [[5, 1, 0.3, 0.1, 0.02, 0.005]] * 4:
-    with open("bought.grid", "w") as file:
-        print("rows 3\ncolumns 4\npercents", *percents, file=file)
-        for _ in range(12):
-            print(*sorted(round(200 * rng.random() ** 3, 3) for _ in percents), file=file)
-        print("end", file=file)
+    write_grid(percents, random_grid(rng, 3, 4, percents))
 
     # At 5 degrees, many targets can need the same margin.
     for elevation in [5, rng.randrange(5, 91)]:
         place = [f"{rng.uniform(-60, 60):.4f}", f"{rng.uniform(-180, 180):.4f}"]
         station = [*place, str(round(10 ** rng.uniform(0, 3))), str(elevation)]
-        check_station(station, [])
+        check_purchases(station, [])
         check_step(station, next(steps))

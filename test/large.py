@@ -3,41 +3,37 @@
 Loading it again for each one would take days."""
 import math
 import os
-import subprocess
 from decimal import Decimal
+
+from program import GRID, run_batch, write_grid
 
 ROWS, COLUMNS, STATIONS = 1441, 2880, 100_000
 
-# At 0.01%, a cell's rate is 50 mm/h plus a hundredth of its column.
-row = "".join(f"0.125 2.5 12.75 {50 + column / 100:.2f} 140.5\n" for column in range(COLUMNS))
-with open("large.grid", "w") as file:
-    file.write(f"rows {ROWS}\ncolumns {COLUMNS}\npercents 5 1 0.1 0.01 0.001\n")
-    file.writelines([row] * ROWS)
-    file.write("end\n")
 
-
-
-def batch(columns, values, *options):
+def figures_for(columns, values, *options):
     """Returns each station's figures. The time limit is the owner's, for stations with margins."""
-    lines = [f"name,latitude,longitude,ghz,{columns}"]
-    lines += [f"{i},{i % 181 - 90},{i / 8 - 180},20,{value}" for i, value in enumerate(values)]
-    command = [os.environ["PROGRAM"], "--grids", ".", "--grid", "large.grid", *options, "batch"]
-    table = "\n".join(lines) + "\n"
-    output = subprocess.check_output(command, input=table, text=True, timeout=60)
-    return [line.split(",")[1:] for line in output.splitlines()[1:]]
+    rows = [[i % 181 - 90, i / 8 - 180, 20, *own] for i, own in enumerate(values)]
+    figures, problems = run_batch(f"latitude,longitude,ghz,{columns}", rows, *options, timeout=60)
+    assert not problems, problems[0]
+    return figures
 
 
-answers = batch("availability", ["99.99%"] * STATIONS)
+# At 0.01%, a cell's rate is 50 mm/h plus a hundredth of its column.
+cells = [[0.125, 2.5, 12.75, f"{50 + column / 100:.2f}", 140.5] for column in range(COLUMNS)]
+write_grid([5, 1, 0.1, 0.01, 0.001], [cells] * ROWS)
+
+answers = figures_for("availability", [["99.99%"]] * STATIONS)
 assert [rate for rate, _ in answers] == [f"{50 + i % COLUMNS / 100:.3f}" for i in range(STATIONS)]
 
 # Each station holds just the margin that it was given.
-audited = batch("availability,margin", [f"99.99%,{margin}" for _, margin in answers])
+holdings = [["99.99%", margin] for _, margin in answers]
+audited = figures_for("availability,margin", holdings)
 assert audited == [[*answer, "99.99%", "yes", "53", "0.00"] for answer in answers]
 
 # In steps of 0.5 dB, that margin is short unless it's a whole number of them.
-stepped = batch("availability,margin", [f"99.99%,{held}" for _, held in answers], "--step", "0.5")
+stepped = figures_for("availability,margin", holdings, "--step", "0.5")
 for (rate, held), row in zip(answers, stepped, strict=True):
     needed = Decimal(math.ceil(Decimal(held) * 2)) / 2
     assert [*row[:2], row[5]] == [rate, f"{needed:.2f}", f"{Decimal(held) - needed:.2f}"], row
     assert (row[2] == "99.99%") == (Decimal(held) == needed), row
-os.remove("large.grid")
+os.remove(GRID)

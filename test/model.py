@@ -3,11 +3,12 @@
 on what it prints."""
 import itertools
 import math
-import os
 import random
-import subprocess
+
+from program import random_grid, run_batch, write_grid
 
 USUAL_PERCENTS = [5, 1, 0.3, 0.1, 0.02, 0.005]
+REFUSED = ["", ""]
 
 # Tables 1 to 4 of ITU-R P.838-3, as their a, b and c columns, m and c. They're the program's own
 # constants again, so they catch a later slip there, but not one that was made in reading them.
@@ -36,31 +37,22 @@ def power_law(ghz):
     return (k_h + k_v) / 2, (k_h * alpha_h + k_v * alpha_v) / (k_h + k_v)
 
 
-def batch(grid, percents, stations):
-    """Each station is a (latitude, longitude, GHz, basis points, elevation)."""
-    with open("random.grid", "w") as file:
-        print(f"rows {len(grid)}\ncolumns {len(grid[0])}\npercents", *percents, file=file)
-        for row in grid:
-            for cell in row:
-                print(*cell, file=file)
-        print("end", file=file)
-    lines = ["name,latitude,longitude,ghz,availability,elevation"]
-    lines += [f"x,{lat},{lon},{ghz},{points / 100}%,{up}" for lat, lon, ghz, points, up in stations]
-    command = [os.environ["PROGRAM"], "--grids", ".", "--grid", "random.grid", "batch"]
-    table = "\n".join(lines) + "\n"
-    return subprocess.run(command, input=table, text=True, capture_output=True)
+def ask_about(grid, percents, stations):
+    """Returns the Batch for these stations, each a (latitude, longitude, GHz, basis points,
+    elevation)."""
+    write_grid(percents, grid)
+    rows = [(lat, lon, ghz, f"{points / 100}%", up) for lat, lon, ghz, points, up in stations]
+    return run_batch("latitude,longitude,ghz,availability,elevation", rows)
 
 
-def run(grid, percents, stations):
+def answers_for(grid, percents, stations):
     """Returns a (rate, margin) for each station, or None if it was refused."""
-    done = batch(grid, percents, stations)
-    rows = done.stdout.splitlines()[1:]
-    answers = [None if row == "x,," else tuple(map(float, row.split(",")[1:])) for row in rows]
+    figures, problems = ask_about(grid, percents, stations)
+    answers = [None if row == REFUSED else tuple(map(float, row)) for row in figures]
 
     # A station is refused just when its target is stricter than the grid reaches.
     refused = [(10000 - points) / 100 < percents[-1] for _, _, _, points, _ in stations]
-    assert [answer is None for answer in answers] == refused, done.stderr
-    assert done.returncode == (1 if any(refused) else 0), done.stderr
+    assert [answer is None for answer in answers] == refused, problems
     return answers
 
 
@@ -97,7 +89,7 @@ def fade(rate, lat, law, elevation):
     return sum(k * (rate * heaviness ** (-km / 22)) ** alpha * step for km in grounds)
 
 
-def check_station(grid, percents, station, rate, margin):
+def check_answer(grid, percents, station, rate, margin):
     lat, lon, ghz, points, elevation = station
     cells = list(near_cells(grid, lat, lon))
     rain = [sum(weight * cell[i] for weight, cell in cells) for i in range(len(percents))]
@@ -125,7 +117,7 @@ def check_other_percents(answered):
         (lat, round(column * 360 / len(row) - 180, 6), ghz, 9999, elevation)
         for column, ((lat, _, ghz, _, elevation), _) in enumerate(answered)
     ]
-    assert run([row, row], [0.01], moved) == [answer for _, answer in answered]
+    assert answers_for([row, row], [0.01], moved) == [answer for _, answer in answered]
 
 
 def check_bad_cells(rows, columns):
@@ -139,17 +131,17 @@ def check_bad_cells(rows, columns):
     lons = [across - 180 for across in near(360 / columns, columns)]
     stations = [(lat, lon, 20, 9950, 30) for lat in lats for lon in lons]
     grid = [[[1 + r, 20 + 9 * c] for c in range(columns)] for r in range(rows)]
-    whole = batch(grid, [1, 0.1], stations).stdout.splitlines()[1:]
+    whole = ask_about(grid, [1, 0.1], stations).figures
     for r, c in itertools.product(range(rows), range(columns)):
         good, grid[r][c] = grid[r][c], rng.choice([[1, 99999], [5, 4]])
         refused = [
             i for i, (lat, lon, *_) in enumerate(stations)
             if any(cell is grid[r][c] for _, cell in near_cells(grid, round(lat, 6), round(lon, 6)))
         ]
-        done = batch(grid, [1, 0.1], stations)
-        expected = ["x,," if i in refused else row for i, row in enumerate(whole)]
-        assert done.stdout.splitlines()[1:] == expected, (rows, columns, r, c)
-        assert [line.split(" has ")[0] for line in done.stderr.splitlines()] == [
+        figures, problems = ask_about(grid, [1, 0.1], stations)
+        expected = [REFUSED if i in refused else row for i, row in enumerate(whole)]
+        assert figures == expected, (rows, columns, r, c)
+        assert [line.split(" has ")[0] for line in problems] == [
             f"rainfade: line {i + 2}: the cell in row {r + 1}, column {c + 1}" for i in refused
         ], (rows, columns, r, c)
         grid[r][c] = good
@@ -184,20 +176,17 @@ def random_percents():
 
 
 def check_grid(rows, columns, percents, station_count):
-    grid = [
-        [sorted(round(200 * rng.random() ** 3, 3) for _ in percents) for _ in range(columns)]
-        for _ in range(rows)
-    ]
+    grid = random_grid(rng, rows, columns, percents)
     stations = [random_station(percents) for _ in range(station_count)]
-    answered = [pair for pair in zip(stations, run(grid, percents, stations)) if pair[1]]
+    answered = [pair for pair in zip(stations, answers_for(grid, percents, stations)) if pair[1]]
     for station, answer in answered:
-        check_station(grid, percents, station, *answer)
+        check_answer(grid, percents, station, *answer)
     check_other_percents(answered)
 
     # At 5 degrees, a heavier storm can fade less than a lighter one.
     for ghz, elevation in [(20, 5), random_link()]:
         every_target = [(12, 179.5, ghz, points, elevation) for points in range(10001)]
-        margins = [answer[1] for answer in run(grid, percents, every_target) if answer]
+        margins = [answer[1] for answer in answers_for(grid, percents, every_target) if answer]
         assert margins == sorted(margins), (percents, ghz, elevation)
         if (ghz, elevation) == (20, 5) and percents == USUAL_PERCENTS:
             assert margins[0] < margins[-1]

@@ -1,28 +1,26 @@
 #!/usr/bin/env python3
 """Writes rates of every size and sign in a grid file, and compares what the built program makes of
 each with its exact value."""
-import os
 import random
-import subprocess
 from fractions import Fraction
+
+from program import GRID, run, write_grid
 
 LARGEST_FLOAT32 = 2**128 - 2**104
 
 
-def ask_about(text):
+def rate_told_for(text):
     """Returns the rate that's printed for a grid with this rate everywhere, or else the message."""
-    with open("one.grid", "w") as file:
-        file.write(f"rows 2\ncolumns 1\npercents 1\n{text}\n{text}\nend\n")
-    command = [os.environ["PROGRAM"], "--grids", ".", "--grid", "one.grid"]
-    done = subprocess.run(command + "station 0 0 20 99%".split(), text=True, capture_output=True)
+    write_grid([1], [[[text]]] * 2)
+    done = run("station", "0", "0", "20", "99%")
     assert done.returncode == (0 if done.stdout else 1), (text, done)
     return Fraction(done.stdout.splitlines()[2].split()[2]) if done.stdout else done.stderr
 
 
 def check(text):
-    exact, told = Fraction(text), ask_about(text)
+    exact, told = Fraction(text), rate_told_for(text)
     if not 0 <= exact <= LARGEST_FLOAT32:
-        assert told == "rainfade: one.grid: line 4: a rate is negative or not finite\n", (text, told)
+        assert told == f"rainfade: {GRID}: line 4: a rate is negative or not finite\n", (text, told)
     elif exact > 10_000 + Fraction(1, 2**11):  # Any nearer, and its 32-bit float is 10,000.
         assert told == "rainfade: the cell in row 1, column 1 has a rate above 10000 mm/h\n", text
     elif (exact * 1000).denominator == 1:
