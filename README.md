@@ -1,12 +1,21 @@
 # Rain grid fade margins
-Says how much signal margin a satellite ground station needs, so that rain interrupts it no more
-often than a target allows, or what availability a margin buys. An ANSI C module, in c/, loads a
-climate grid of rain rates and keeps it in memory. It runs in a sandbox, where the only folder of
-yours that it can read is `--grids`.
+Rain weakens the signal between a satellite and a ground station. The weakening is called a *fade*,
+and is measured in decibels (dB). A station's **fade margin** is the signal that it has to spare in
+clear weather, so the link goes down whenever a fade is deeper than that. Its **availability** is
+the share of the year for which the link stays up. An availability of 99.95% allows an *outage* of
+about 263 minutes a year.
 
-## Running it
-Build it with `stet build`, which needs a C compiler. Then give it a latitude, a longitude (north
-and east are positive), a frequency in GHz and an availability:
+This program is for engineers who plan such links. You give it a place, a frequency and the
+availability that you want, which is your *target*, and it tells you the fade margin that you need.
+It can also tell you what availability a margin buys, and answer for a whole list of stations.
+
+It takes the rain from a *grid*, a file that says how hard it rains at evenly spaced places around
+the Earth, which are its *cells*. An ANSI C module, in c/, loads the grid and keeps it in memory.
+That module runs in a sandbox, where the only folder of yours that it can read is the grid's.
+
+## Finding the margin that a station needs
+Run `stet build` in this folder, which needs a C compiler, and writes the program to tmp/main. Then
+ask about a station at Suva, in Fiji:
 
     $ tmp/main --grids grids --grid sample.grid station -18.14 178.44 20 99.95%
     availability: 99.95%
@@ -14,11 +23,17 @@ and east are positive), a frequency in GHz and an availability:
     rain rate: 42.297 mm/h
     fade margin: 34.47 dB
 
-**The sample grid's rates are made up.** Plan a real link from a real grid, and give its real
-`--elevation`, which is otherwise 30 degrees.
+`--grids` names the folder that holds your grids, and `--grid` the file in it. After `station` come
+the latitude and the longitude (north and east are positive), the frequency, from 1 to 1000 GHz, and
+the target, with at most two decimals. The answer says that the rain there is heavier than
+42.297 mm/h for 0.05% of the year, and that a margin of 34.47 dB keeps the link up for the rest.
 
-If your equipment moves in steps, give `--step`, in whole hundredths of a dB from 0.01 to 10. Each
-margin that's needed is then rounded up to a multiple of it. Without the option, the step is 0.01.
+The *elevation* is the satellite's angle above the horizon. A low path goes through more rain, so
+give the real one with `--elevation`, from 5 to 90 degrees. Without that option, it's 30 degrees.
+
+If your equipment sets a margin in steps, give `--step`, in whole hundredths of a dB from 0.01 to
+10. Each margin that's needed is then rounded up to a multiple of it. Without that option, the step
+is 0.01.
 
     $ tmp/main --grids grids --grid sample.grid --step 0.5 station -18.14 178.44 20 99.95%
     availability: 99.95%
@@ -26,7 +41,32 @@ margin that's needed is then rounded up to a multiple of it. Without the option,
     rain rate: 42.297 mm/h
     fade margin: 34.50 dB
 
-If the margin is already fixed, give `availability` that instead, in dB from 0 to 100000:
+## Before you trust a margin
+**The sample grid's rates are made up.** Plan a real link from a real grid.
+
+**A linearly polarized link can need more than the margin that's given,** which is for circular
+polarization. Horizontally polarized, the first example needs about 37.2 dB.
+
+**The fade model's constants haven't been checked against the publications.**
+
+**A grid that's laid out another way loads, and gives believable but wrong margins.** The program
+can't tell if a grid has the south first, starts from Greenwich, repeats 180 degrees or has its
+counts of rows and columns swapped. With the sample's columns starting at Greenwich, the first
+example gives 25.01 dB in place of 34.47. "Grid files", below, has the right layout.
+
+So look up a cell whose rates you know before you trust a new grid. Choose one that's well away from
+the equator and well to the east of Greenwich. The sample's cell at 30° S, 135° E should have
+60 mm/h for 0.01% of the year, which is the outage that a target of 99.99% allows, and it does:
+
+    $ tmp/main --grids grids --grid sample.grid station -30 135 20 99.99%
+    availability: 99.99%
+    link: 20 GHz at 30 degrees of elevation
+    rain rate: 60.000 mm/h
+    fade margin: 46.88 dB
+
+## Finding the availability that a margin buys
+If you already hold a fixed margin, use `availability`, and give that margin in place of the target.
+It's in dB, from 0 to 100000.
 
     $ tmp/main --grids grids --grid sample.grid availability -18.14 178.44 20 20
     margin held: 20.00 dB
@@ -40,10 +80,17 @@ reaches no stricter target, the truth may be better, so the lines say `at least`
 your margin buys nothing, standard error gives the least that would. With `--step`, `station` asks
 for whole steps, so in steps of 0.5, a margin of 21.9 dB buys only what 21.5 does.
 
-`batch` loads the grid once for many stations. It reads CSV with the columns name, latitude,
-longitude, ghz, availability and optionally elevation. One `--step` serves every row. On a grid of
-an eighth of a degree, with four million cells, 100,000 stations take about 6 seconds, and the grid
-takes 85 MB.
+## Answering for many stations
+`batch` loads the grid once, and reads a list of stations as CSV on standard input. The columns are
+name, latitude, longitude, ghz, availability and optionally elevation.
+
+    $ cat examples/stations.csv
+    name,latitude,longitude,ghz,availability,elevation
+    Suva,-18.14,178.44,20,99.95%,30
+    Apia,-13.83,-171.76,20,99.95%,60
+    Goonhilly,50.05,-5.18,12,99.99%,28
+
+It prints a row of figures for each station:
 
     $ tmp/main --grids grids --grid sample.grid batch < examples/stations.csv
     name,rain_mm_per_hour,margin_db
@@ -51,9 +98,10 @@ takes 85 MB.
     Apia,45.207,25.89
     Goonhilly,27.125,6.39
 
-With a margin column in place of availability, the figures are availability_bought, at_least and
-outage_minutes. With both, it audits the network, which takes about 10 seconds at the size above.
-The spare is your margin less the one that's needed, so it's negative where you're short:
+With a margin column in place of availability, it prints what each margin buys, as
+availability_bought, at_least and outage_minutes. With both columns, it *audits* the stations. It
+then prints both sets of figures and the *spare*, which is the margin that you hold less the one
+that's needed. The spare is negative where you're short:
 
     $ tmp/main --grids grids --grid sample.grid batch < examples/audit.csv
     name,rain_mm_per_hour,margin_db,availability_bought,at_least,outage_minutes,spare_db
@@ -61,21 +109,28 @@ The spare is your margin less the one that's needed, so it's negative where you'
     Apia,45.207,25.89,99.96%,no,211,4.11
     Goonhilly,27.125,6.39,99.99%,yes,53,1.61
 
-With no elevation column, every row has `--elevation`, or else 30 degrees. If there is one, an empty
-cell in it is a bad value unless you give `--elevation`, whose value it then takes. Everything
-between a name's quotes is kept, including spaces and tabs.
+### A batch's finer points
+- With no elevation column, every row has `--elevation`, or else 30 degrees. If there is one, an
+  empty cell in it is a bad value unless you give `--elevation`, whose value it then takes.
+- One `--step` serves every row.
+- Everything between a name's quotes is kept, including spaces and tabs.
+- A bad value or grid cell empties all of a row's figures. A target beyond the grid empties only the
+  rain rate, margin_db and the spare. A margin that buys nothing empties only the three figures for
+  what it buys.
+- If the last station's row has no line ending, standard error warns that it may be cut short. That
+  changes neither the table nor the exit code. **A cut between rows can't be noticed.**
+- On a grid of an eighth of a degree, with four million cells, 100,000 stations take about 6
+  seconds, or about 10 for an audit. That grid takes 85 MB of memory.
 
-A bad value or grid cell empties all of a row's figures. A target beyond the grid empties only the
-rain rate, margin_db and the spare, and a margin that buys nothing only the three for what it buys.
-
-It exits with 2 for a bad command line or CSV. It exits with 1 if the grid can't be used or doesn't
-reach the target, if the margin buys nothing, or if any figure in a batch is empty. Standard error
-says why, with a batch's line number. Being short in an audit isn't a failure.
-
-If the last station's row has no line ending, standard error warns that it may be cut short. That
-changes neither the table nor the exit code. **A cut between rows can't be noticed.**
+## Exit codes
+The program exits with 0 if it gave every figure, even if an audit finds that you're short. It exits
+with 2 for a bad command line or CSV. It exits with 1 if the grid can't be used or doesn't reach the
+target, if the margin buys nothing, or if any figure in a batch is empty. Standard error says why,
+with a batch's line number.
 
 ## Grid files
+A grid is a text file, such as this one with four cells:
+
     # Comments and blank lines are ignored.
     rows 2
     columns 2
@@ -93,9 +148,10 @@ UTF-8 byte order mark at the very start of the file is ignored.
 
 Only a rate above 10,000 mm/h means "no data". **Codes such as 999.9 and 9999 count as rain, so
 replace them first.** Such a cell, or one whose rates fall, refuses each station that it has any
-weight for, and the message names it. A station exactly on a row or a column depends only on the
-cells along it, and one exactly on a cell only on that cell. "Exactly" is after rounding the place
-to a millionth of a degree.
+weight for, and the message names it. A cell has *weight* for a station that's less than one row and
+one column from it. So a station exactly on a row or a column depends only on the cells along it,
+and one exactly on a cell only on that cell. "Exactly" is after rounding the place to a millionth of
+a degree.
 
 ## How the margin is worked out
 Each of the four cells around the station is read at the target, linearly in the logarithm of the
@@ -104,17 +160,15 @@ Model turn rain into a fade, at sea level with circular polarization. The margin
 of any rain from none up to the printed rate, rounded up to the step. That's the rate's own fade,
 except on a low path, where 10 mm/h can fade more than heavier rain. NOTES.md has the finer points.
 
-**The fade model's constants haven't been checked against the publications.**
-
 ## What's proved
-The proofs cover the way from a station's values and a loaded grid to its figures. **They don't show
-that a margin is enough in real rain,** which depends on the grid and the fade model. The last
-section lists what they take on trust. Two answers are compared for the same station, link and step,
-unless a rule says otherwise.
+`stet prove` proves the rules below for every input. They cover the way from a station's values and
+a loaded grid to its figures. **They don't show that a margin is enough in real rain,** which
+depends on the grid and the fade model. The last section lists what they take on trust. Two answers
+are compared for the same station, link and step, unless a rule says otherwise.
 
 **Your values**
 - An availability is read exactly, from 0% to 100%, or refused. With its % sign, every whole number
-  of basis points in that range is accepted.
+  of hundredths of a percent in that range is accepted.
 - Any place on Earth is accepted, with any frequency from 1 to 1000 GHz. The latitude is the one that
   you wrote, to the nearest millionth of a degree.
 - A step is accepted just if it's a whole number of hundredths from 0.01 to 10, and is read exactly.
@@ -170,6 +224,7 @@ a failure would stop the program. No margin can be given without passing them, w
 - The grid reaches a target of 0%, where the search for what a margin buys begins.
 
 ## What's only tested
+`stet test --scripts` runs the tests, and every example above. These parts have tests but no proof:
 - The fade model, and rounding its fade up. That it has only one peak is tried at every rate on 15
   links, and in steps of 0.1% on over 5,000.
 - All of the C and its sandbox: that the grid you name is loaded, and that its cells are what the
