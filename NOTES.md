@@ -60,8 +60,9 @@ None.
 - At a pole, the longitude decides which of that row's cells have weight.
 
 **Batches**
-- Column names may be in any order and case, and spaces and tabs around values are ignored. An
-  unknown column or a malformed row refuses the whole batch.
+- Column names may be in any order and case. Spaces and tabs are ignored around a bare name, and
+  around any other value even inside its quotes.
+- An unknown column or a malformed row refuses the whole batch.
 - Empty lines are skipped, but a line of only spaces is a malformed row. So is a last row that ends
   between a CR and its LF.
 - An elevation cell of only spaces and tabs is empty, even in quotes. A row's elevation is checked

@@ -147,11 +147,13 @@ that's exceeded for each of the `percents` of the year, from the commonest to th
 UTF-8 byte order mark at the very start of the file is ignored.
 
 Only a rate above 10,000 mm/h means "no data". **Codes such as 999.9 and 9999 count as rain, so
-replace them first.** Such a cell, or one whose rates fall, refuses each station that it has any
-weight for, and the message names it. A cell has *weight* for a station that's less than one row and
-one column from it. So a station exactly on a row or a column depends only on the cells along it,
-and one exactly on a cell only on that cell. "Exactly" is after rounding the place to a millionth of
-a degree.
+replace them first.**
+
+A cell is bad if it has a rate that means "no data", or if its rates fall as the rain gets rarer. It
+refuses each station that it has any weight for, and the message names it. A cell has *weight* for a
+station that's less than one row and one column from it. So a station exactly on a row or a column
+depends only on the cells along it, and one exactly on a cell only on that cell. "Exactly" is after
+rounding the place to a millionth of a degree.
 
 ## How the margin is worked out
 Each of the four cells around the station is read at the target, linearly in the logarithm of the

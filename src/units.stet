@@ -20,8 +20,8 @@ pub fn format_rate(rate: Rate) -> Text { MmPerHour.units(rate).text() }
 // - A Step is how finely the planner's equipment can set a margin.
 // - A NeededMargin is what a target asks for: the deepest Fade that it has to cover, rounded up to
 //   a multiple of the Step.
-// - A HeldMargin is what the planner already has. It's never rounded to the Step. In the code it's
-//   always `held`, so that `margin` is the one that's needed.
+// - A HeldMargin is what the planner already has. It's never rounded to the Step. A variable of
+//   this type is called `held`, so that `margin` is the one that's needed.
 //
 // Decibels is the same count with its decimal point, and is only for reading and printing.
 
